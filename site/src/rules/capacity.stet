@@ -1,0 +1,96 @@
+// Works out how many new return times each slot can take.
+import ./clock { Slot, closing, slot_count, slot_end, slot_minutes, slot_start }
+import ./pass { Pass, all_day_seats }
+import ./station { Share }
+
+// Parties seldom fill a train exactly, so the plan counts on only this many of its seats.
+pub const planned_seats = 18
+
+// What the plan needs to know besides the passes. `running_from` is when the next train can leave.
+pub data Outlook { now: Size, running_from: Size, share: Share, in_return_line: Size }
+  where now <= running_from
+
+// How the seats that are still to leave in one slot are spoken for.
+pub data SlotPlan { walk_up: Int, booked: Int, backlog: Int, free: Int }
+
+// The seats that return times can have before `time`, once the walk-up line has had its share.
+pub spec fn Outlook.seats_before(self, time: Int) -> Int {
+  max(0, time - @running_from) * (planned_seats - @share)
+}
+
+// The seats that are promised in one slot.
+pub spec fn booked_in(passes: [Pass], slot: Int) -> Int {
+  passes.sum(pass => if not pass.is_all_day and pass.slot == slot { pass.party.size } else { 0 })
+}
+
+// The seats that guests could come back for before a slot begins.
+pub spec fn due_before(passes: [Pass], slot: Int) -> Int {
+  passes.sum(pass => if pass.is_all_day or pass.slot < slot { pass.party.size } else { 0 })
+}
+
+// The rule for a new promise. Its slot is still to come, and it fits beside the existing promises
+// and the walk-up share: within that slot, between now and then, and over the rest of the day.
+pub spec fn can_promise(passes: [Pass], outlook: Outlook, slot: Int, seats: Int) -> Bool {
+  (start, end) = (slot * slot_minutes, (slot + 1) * slot_minutes)
+  start > outlook.now
+    and start >= outlook.running_from
+    and seats + booked_in(passes, slot) <= outlook.seats_before(end) - outlook.seats_before(start)
+    and seats + outlook.in_return_line + due_before(passes, slot + 1) <= outlook.seats_before(end)
+    and seats + outlook.in_return_line + passes.sum(pass => pass.party.size)
+      <= outlook.seats_before(closing)
+}
+
+// The backlog is everyone in the return line or with an all-day pass, and any promises that their
+// own slot can no longer carry. It takes the earliest spare seats, and what's left is free.
+pub fn plan(passes: [Pass], outlook: Outlook) -> List<SlotPlan> {
+  claim result.size == slot_count
+  claim every slot in 0..slot_count {
+    result[slot].free == 0 or can_promise(passes, outlook, slot, result[slot].free)
+  }
+
+  per_train = planned_seats - outlook.share
+  bookings = seats_by_slot(passes)
+  promised = outlook.in_return_line + passes.sum(pass => pass.party.size)
+  spare_today = max(0, closing - outlook.running_from) * per_train - promised
+  var unplaced = outlook.in_return_line + all_day_seats(passes)
+  var plans = List<SlotPlan>()
+  for slot in 0..slot_count {
+    invariant plans.size == slot and unplaced >= 0
+    invariant unplaced
+      >= outlook.in_return_line
+        + due_before(passes, slot)
+        - outlook.seats_before(slot * slot_minutes)
+    invariant every done in 0..slot {
+      plans[done].free == 0 or can_promise(passes, outlook, done, plans[done].free)
+    }
+
+    proof due_grows_by_bookings(passes, slot)
+    trains = (slot_end(slot) - outlook.running_from).clamp(0, slot_minutes)
+    prove trains * per_train
+      == outlook.seats_before((slot + 1) * slot_minutes) - outlook.seats_before(slot * slot_minutes)
+    spare = trains * per_train - bookings[slot]
+    backlog = min(unplaced, max(0, spare))
+    is_on_offer = slot_start(slot) > outlook.now and trains == slot_minutes
+    free = if is_on_offer { max(0, min(spare - backlog, spare_today)) } else { 0 }
+    plans.push(SlotPlan { walk_up: trains * outlook.share, booked: bookings[slot], backlog, free })
+    unplaced = max(0, unplaced - spare)
+  }
+
+  plans
+}
+
+proof fn due_grows_by_bookings(passes: [Pass], slot: Int) {
+  claim due_before(passes, slot + 1) == due_before(passes, slot) + booked_in(passes, slot)
+}
+
+fn seats_by_slot(passes: [Pass]) -> List<Int> {
+  claim result.size == slot_count
+  claim every slot in 0..slot_count { result[slot] == booked_in(passes, slot) }
+
+  var seats = List.filled(slot_count, 0)
+  for pass in passes {
+    if not pass.is_all_day { seats[pass.slot] += pass.party.size }
+  }
+
+  seats
+}

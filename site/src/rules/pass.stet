@@ -1,0 +1,21 @@
+// A return time that has been promised to a party.
+import ./clock { Slot, closing, slot_end, slot_start }
+import ./party { Party }
+
+// A pass becomes an all-day one if the ride is stopped during its slot.
+pub data Pass { party: Party, slot: Slot, is_all_day: Bool = false }
+
+pub fn Pass.expires_at(self) -> Int {
+  if @is_all_day { closing } else { slot_end(@slot) }
+}
+
+pub fn Pass.is_valid(self, now: Int) -> Bool {
+  claim if @is_all_day { result == (slot_start(@slot) <= now < closing) }
+  claim if not @is_all_day { result == (slot_start(@slot) <= now < slot_end(@slot)) }
+
+  slot_start(@slot) <= now < @expires_at()
+}
+
+pub fn all_day_seats(passes: [Pass]) -> Int {
+  passes.sum(pass => if pass.is_all_day { pass.party.size } else { 0 })
+}
