@@ -1,0 +1,70 @@
+// The book of return times that have been handed out and not yet used.
+import ./capacity { Outlook, can_promise, plan }
+import ./clock { Slot, closing, slot_end, slot_start }
+import ./party { Party, PartySize }
+import ./pass { Pass }
+
+// Only the functions here can add a pass, change one or take one away.
+pub type Book { pub readonly passes: List<Pass> }
+
+pub fn Book.new() -> Book { Book { passes: [] } }
+
+// Returns the earliest slot that has a free seat for everyone in a party.
+pub fn Book.next_slot(self, size: PartySize, outlook: Outlook) -> Slot? {
+  claim if result is some(slot) { can_promise(@passes, outlook, slot, size) }
+
+  try plan(@passes, outlook).find_where(slot => slot.free >= size)
+}
+
+// Gives a party the next slot, unless there's none that starts by `latest`.
+pub fn Book.issue(edit self, party: Party, outlook: Outlook, latest: Int) -> Slot? {
+  claim if result is some(slot) {
+    can_promise(old @passes, outlook, slot, party.size)
+      and @passes == old @passes + [Pass { party, slot }]
+  } else {
+    @passes == old @passes
+  }
+
+  slot = try @next_slot(party.size, outlook)
+  if slot_start(slot) > latest { return none }
+  @passes.push(Pass { party, slot })
+  slot
+}
+
+// Takes the passes of those who have come to the gate, if they're valid.
+pub fn Book.admit(edit self, now: Int, has_come: pure fn(Pass) -> Bool) -> List<Pass> {
+  claim is_permutation(result + @passes, old @passes)
+  claim result == old @passes.filter(pass => pass.is_valid(now) and has_come(pass))
+
+  admitted = @passes.filter(pass => pass.is_valid(now) and has_come(pass))
+  @passes.retain(pass => not (pass.is_valid(now) and has_come(pass)))
+  admitted
+}
+
+// If the ride is stopped, each pass that could be used now becomes an all-day one. Passes that
+// have run out are dropped.
+pub fn Book.begin_minute(edit self, now: Int, is_stopped: Bool) {
+  claim every pass in old @passes {
+    if is_stopped and slot_start(pass.slot) <= now < slot_end(pass.slot) {
+      @passes.has(Pass { ..pass, is_all_day: true })
+    }
+  }
+
+  claim every pass in old @passes {
+    if pass.is_all_day and now < closing { @passes.has(pass) }
+  }
+
+  // Nobody loses a pass before its slot has ended.
+  claim every pass in old @passes {
+    if now < slot_end(pass.slot) {
+      @passes.has(pass) or @passes.has(Pass { ..pass, is_all_day: true })
+    }
+  }
+
+  if is_stopped { @passes = @passes.map(pass => rescued(pass, now)) }
+  @passes.retain(pass => now < pass.expires_at())
+}
+
+fn rescued(pass: Pass, now: Int) -> Pass {
+  Pass { ..pass, is_all_day: pass.is_all_day or pass.is_valid(now) }
+}
