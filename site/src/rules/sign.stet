@@ -1,0 +1,76 @@
+// The wait that's posted at the walk-up entrance.
+import ./capacity { Outlook, planned_seats }
+import ./clock { slot_end, slot_minutes }
+import ./pass { Pass }
+import ./station { Merge }
+
+// The sign either looks ahead, or repeats how long the last walk-up party to board had waited.
+pub type Method = forecast | last_rider
+
+// The front party of the return line boards every train, and has about this many guests.
+const typical_party = 3
+
+// The forecast expects those with all-day passes to drift back over this long.
+const drift_back_minutes = 60
+
+// The sign shows whole fives, and always rounds up.
+pub fn posted_wait(estimate: Size, padding: Size) -> Int {
+  claim result >= 5 and result % 5 == 0
+  claim result >= estimate + padding and (result == 5 or result < estimate + padding + 5)
+
+  max(1, (estimate + padding).ceil_div(5)) * 5
+}
+
+// Plays the coming trains forward, to find how long a party with `ahead` guests in front of it
+// would wait.
+pub fn forecast(ahead: Int, passes: [Pass], outlook: Outlook, merge: Merge) -> Size {
+  bookings = capacity.plan(passes, outlook)
+
+  // A pass whose slot will be over before the ride reopens is about to become an all-day one.
+  all_day = passes
+    .filter(pass => pass.is_all_day or slot_end(pass.slot) <= outlook.running_from)
+    .sum(pass => pass.party.size)
+
+  var walk_up = ahead, returning = outlook.in_return_line, came_earlier: Int = returning
+  var time = outlook.running_from
+  loop {
+    if bookings.get(time / slot_minutes) is some(slot) {
+      start = time - time % slot_minutes
+      returning += portion(
+        slot.booked,
+        max(start, outlook.running_from),
+        start + slot_minutes,
+        time,
+      )
+    }
+
+    returning += portion(
+      all_day,
+      outlook.running_from,
+      outlook.running_from + drift_back_minutes,
+      time,
+    )
+    boarding = min(returning, return_seats(merge, outlook.share, came_earlier > 0))
+    returning -= boarding
+    came_earlier -= boarding
+    walk_up -= planned_seats - boarding
+    if walk_up < 0 { return time - outlook.now }
+    time += 1
+  }
+}
+
+// How many of `guests` come in the minute `time`, if they come evenly between two times.
+fn portion(guests: Int, from: Int, until: Int, time: Int) -> Int {
+  if not (from <= time < until) { return 0 }
+  guests * (time + 1 - from) / (until - from) - guests * (time - from) / (until - from)
+}
+
+// About the most that the return line can take of one train.
+fn return_seats(merge: Merge, share: Int, has_waited_longer: Bool) -> Int {
+  unreserved = planned_seats - share
+  match merge {
+    :returns_first => unreserved
+    :take_turns => (unreserved + typical_party) / 2
+    :longest_wait => if has_waited_longer { unreserved } else { typical_party }
+  }
+}
