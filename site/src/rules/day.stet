@@ -1,0 +1,148 @@
+// A simulated day at the ride, a minute at a time. One train leaves in each minute that it runs.
+import ./book { Book }
+import ./capacity { Outlook, can_promise }
+import ./clock { Slot, closing, slot_end, slot_start }
+import ./crowd { Arrival, Crowd, has_come_back }
+import ./party { Entry, Party, PartySize, Visit, headcount }
+import ./pass { Pass }
+import ./settings { Settings }
+import ./sign
+import ./station { Lines }
+import ./train { Train }
+
+// A guest who's alone picks the single-rider line while it's shorter than this.
+pub const single_line_limit = 24
+
+pub table Fault | label: Str        | repair_minutes: Size {
+  sensor        | "Sensor trip"     | 10
+  restraint     | "Stuck restraint" | 25
+  lift          | "Lift motor"      | 50
+}
+
+pub data Stop { fault: Fault, from: Size, until: Size }
+
+pub data Departure { time: Size, train: Train }
+
+// `signs` has the wait that was posted in each minute so far, and `turned_away` counts the guests
+// who took no return time and wouldn't stand for that long.
+pub type Day {
+  pub readonly crowd: Crowd,
+  pub readonly now: Size = 0,
+  pub readonly book: Book = Book(),
+  pub readonly lines: Lines = Lines {},
+  pub readonly stops: List<Stop> = [],
+  pub readonly departures: List<Departure> = [],
+  pub readonly signs: List<Int> = [],
+  pub readonly turned_away: Int = 0,
+  last_walk_up_wait: Size = 0,
+  parties_seen: Int = 0,
+}
+
+pub fn Day.new(crowd: Crowd) -> Day { Day { crowd } }
+
+pub fn Day.is_open(self) -> Bool { @now < closing }
+
+pub fn Day.is_over(self) -> Bool { not @is_open() and @lines.is_empty() }
+
+pub fn Day.reopens_at(self) -> Size { @stops.last()?.until else 0 }
+
+pub fn Day.is_stopped(self) -> Bool { @now < @reopens_at() }
+
+pub fn Day.stop(edit self, fault: Fault) {
+  if @is_stopped() or @is_over() { return }
+  @stops.push(Stop { fault, from: @now, until: @now + fault.repair_minutes })
+}
+
+pub fn Day.extend_stop(edit self, minutes: Size) {
+  if @is_stopped() and edit @stops.last() is some(stop) { stop.until += minutes }
+}
+
+// A stop that's called off in the minute that it began has held no train, so it's forgotten.
+pub fn Day.restart(edit self) {
+  if not @is_stopped() { return }
+  stop = @stops.pop() else panic("a stopped ride has a stop")
+  if stop.from < @now { @stops.push(Stop { ..stop, until: @now }) }
+}
+
+pub fn Day.outlook(self, settings: Settings) -> Outlook {
+  Outlook {
+    now: @now,
+    running_from: max(@now, @reopens_at()),
+    share: settings.share,
+    in_return_line: headcount(@lines.returning),
+  }
+}
+
+pub fn Day.posted_wait(self, settings: Settings) -> Int {
+  estimate = match settings.method {
+    :forecast =>
+      sign.forecast(headcount(@lines.walk_up), @book.passes, @outlook(settings), settings.merge)
+    :last_rider => @last_walk_up_wait
+  }
+
+  sign.posted_wait(estimate, settings.padding)
+}
+
+pub fn Day.next_slot(self, size: PartySize, settings: Settings) -> Slot? {
+  if settings.is_issuing { @book.next_slot(size, @outlook(settings)) } else { none }
+}
+
+pub fn Day.advance(edit self, settings: Settings) {
+  if @is_over() { return }
+  posted = @posted_wait(settings)
+  @signs.push(posted)
+  for arrival in @crowd.arrivals(@now) { @receive(arrival, posted, settings) }
+  @run_return_gate()
+  if not @is_stopped() { @dispatch(settings) }
+  @now += 1
+}
+
+fn Day.receive(edit self, arrival: Arrival, posted: Int, settings: Settings) {
+  party = @new_party(arrival.size)
+  if party.size == 1 and settings.has_single_line and @lines.singles.size < single_line_limit {
+    @lines.join(Visit { party, entry: :single, joined_at: @now })
+    return
+  }
+
+  if @offer_slot(party, @now + arrival.slot_patience, settings) is not none { return }
+  if posted <= arrival.line_patience {
+    @lines.join(Visit { party, entry: :walk_up, joined_at: @now, posted })
+  } else {
+    @turned_away += party.size
+  }
+}
+
+fn Day.new_party(edit self, size: PartySize) -> Party {
+  @parties_seen += 1
+  Party { id: @parties_seen, size }
+}
+
+fn Day.offer_slot(edit self, party: Party, latest: Int, settings: Settings) -> Slot? {
+  if not settings.is_issuing { return none }
+  outlook = @outlook(settings)
+  @book.issue(party, outlook, latest)
+}
+
+fn Day.run_return_gate(edit self) {
+  (now, reopens_at, is_stopped) = (@now, @reopens_at(), @is_stopped())
+  @book.begin_minute(now, is_stopped)
+  admitted = @book.admit(now, pass => has_come_back(pass, now, reopens_at))
+  @lines.returning.append(admitted.map(pass => visit_for(pass, now)))
+}
+
+fn visit_for(pass: Pass, now: Int) -> Visit {
+  Visit {
+    party: pass.party,
+    entry: if pass.is_all_day { :all_day } else { :return_time },
+    joined_at: now,
+  }
+}
+
+fn Day.dispatch(edit self, settings: Settings) {
+  train = @lines.load(settings.share, settings.merge)
+  if train.visits().last_where(visit => visit.entry == :walk_up) is some(visit) {
+    @last_walk_up_wait = @now - visit.joined_at
+  }
+
+  @departures.push(Departure { time: @now, train })
+}

@@ -1,0 +1,116 @@
+import ./pass { all_day_seats }
+
+const usual = Settings {}
+
+fn run(edit day: Day, minutes: Int, settings: Settings = usual) {
+  for _ in 0..minutes { day.advance(settings) }
+}
+
+fn busy_day_at(time: Int) -> Day {
+  var day = Day(:busy)
+  run(edit day, time)
+  day
+}
+
+test "no train leaves during a repair, and the ride then restarts by itself" {
+  var day = busy_day_at(3)
+  day.stop(:sensor)
+  day.stop(:lift)
+  run(edit day, 12)
+  expect day.departures.map(departure => departure.time) == [0, 1, 2, 13, 14]
+}
+
+test "a repair can run over, or end early" {
+  var day = busy_day_at(3)
+  day.stop(:sensor)
+  day.extend_stop(15)
+  expect day.reopens_at() == 28
+  run(edit day, 4)
+  day.restart()
+  day.restart()
+  day.extend_stop(15)
+  expect day.stops == [Stop { fault: :sensor, from: 3, until: 7 }]
+}
+
+test "a stop that's called off at once leaves no trace" {
+  var day = busy_day_at(20)
+  day.stop(:lift)
+  day.restart()
+  expect day == busy_day_at(20)
+}
+
+test "a breakdown pushes back the next return time, and its backlog is worked off" {
+  var day = busy_day_at(90)
+  before = day.next_slot(2, usual) else panic("not sold out")
+  day.stop(:lift)
+  expect (day.next_slot(2, usual) else 0) >= before + 3
+  run(edit day, 50)
+  expect all_day_seats(day.book.passes) > 500
+  run(edit day, 240)
+  expect all_day_seats(day.book.passes) == 0
+  expect day.lines.returning.all(visit => visit.entry == :return_time)
+}
+
+test "a sign that repeats the last rider's wait doesn't see a breakdown" {
+  settings = Settings { method: :last_rider }
+  var day = busy_day_at(60)
+  (lagging, looking_ahead) = (day.posted_wait(settings), day.posted_wait(usual))
+  day.stop(:lift)
+  expect lagging > 5 and day.posted_wait(settings) == lagging
+  expect day.posted_wait(usual) >= looking_ahead + 50
+}
+
+test "closed lines take nobody new" {
+  var day = Day(:busy)
+  run(edit day, 40, settings: Settings { has_single_line: false, is_issuing: false })
+  expect day.book.passes.is_empty() and day.lines.singles.is_empty()
+  expect day.departures.all(
+    departure => departure.train.visits().all(visit => visit.entry == :walk_up)
+  )
+}
+
+type Move = wait(u8) | stop(Fault) | extend | restart | choose(Settings)
+
+// Runs a minute, and notes each party that's in a line or has had its slot broken into.
+fn run_watched(edit day: Day, settings: Settings, edit owed: Set<Int>) {
+  if day.is_stopped() {
+    for pass in day.book.passes {
+      if pass.slot == day.now / 15 { owed.add(pass.party.id) }
+    }
+  }
+
+  day.advance(settings)
+  if day.lines.walk_up.last() is some(visit) { owed.add(visit.party.id) }
+}
+
+fn expect_everyone_rides(crowd: Crowd, moves: [Move]) {
+  var day = Day(crowd), settings = usual, owed = Set<Int>()
+  for move in moves {
+    match move {
+      :wait(minutes) => for _ in 0..minutes { run_watched(edit day, settings, edit owed) }
+      :stop(fault) => day.stop(fault)
+      :extend => day.extend_stop(15)
+      :restart => day.restart()
+      :choose(chosen) => settings = chosen
+    }
+  }
+
+  while not day.is_over() { run_watched(edit day, settings, edit owed) }
+  riders =
+    day.departures.flat_map(departure => departure.train.visits()).map(visit => visit.party.id)
+  rode = Set.of(riders)
+  expect rode.size == riders.size
+  for id in owed { expect rode.has(id) }
+}
+
+test "a repair that runs past closing still costs nobody their ride" {
+  expect_everyone_rides(:packed, [:wait(250), :wait(250), :wait(70), :stop(:lift)])
+}
+
+test "whatever the manager does, everyone who's owed a ride gets one, once" (
+  crowd: Crowd,
+  moves: List<Move>,
+) {
+  set_time_limit(120s)
+  expect_everyone_rides(crowd, moves)
+}
