@@ -87,17 +87,40 @@ pub fn Day.next_slot(self, size: PartySize, settings: Settings) -> Slot? {
   if settings.is_issuing { @book.next_slot(size, @outlook(settings)) } else { none }
 }
 
+// Whether a breakdown has run into this pass's slot, or is doing so now.
+spec fn Day.owes_all_day(self, pass: Pass) -> Bool {
+  @now < closing
+    and (pass.is_all_day or @is_stopped() and slot_start(pass.slot) <= @now < slot_end(pass.slot))
+}
+
+// Whether a party is in a line, or on the train that has just left.
+spec fn Day.is_serving(self, visit: Visit) -> Bool {
+  @lines.everyone().has(visit)
+    or (@departures.last() is some(last) and last.train.visits().has(visit))
+}
+
 pub fn Day.advance(edit self, settings: Settings) {
+  // Until closing, the only way to lose a slot that a breakdown ran into is to use it.
+  claim every pass in old @book.passes {
+    if old @owes_all_day(pass) {
+      @book.passes.has(Pass { ..pass, is_all_day: true })
+        or @is_serving(Visit { party: pass.party, entry: :all_day, joined_at: old @now })
+    }
+  }
+
   if @is_over() { return }
   posted = @posted_wait(settings)
   @signs.push(posted)
-  for arrival in @crowd.arrivals(@now) { @receive(arrival, posted, settings) }
   @run_return_gate()
+  for arrival in @crowd.arrivals(@now) { @receive(arrival, posted, settings) }
   if not @is_stopped() { @dispatch(settings) }
   @now += 1
 }
 
 fn Day.receive(edit self, arrival: Arrival, posted: Int, settings: Settings) {
+  claim every pass in old @book.passes { @book.passes.has(pass) }
+  claim @lines.returning == old @lines.returning
+
   party = @new_party(arrival.size)
   if party.size == 1 and settings.has_single_line and @lines.singles.size < single_line_limit {
     @lines.join(Visit { party, entry: :single, joined_at: @now })
@@ -118,12 +141,23 @@ fn Day.new_party(edit self, size: PartySize) -> Party {
 }
 
 fn Day.offer_slot(edit self, party: Party, latest: Int, settings: Settings) -> Slot? {
+  claim if result is some(slot) {
+    can_promise(old @book.passes, old @outlook(settings), slot, party.size)
+  }
+
   if not settings.is_issuing { return none }
   outlook = @outlook(settings)
   @book.issue(party, outlook, latest)
 }
 
 fn Day.run_return_gate(edit self) {
+  claim every pass in old @book.passes {
+    if old @owes_all_day(pass) {
+      @book.passes.has(Pass { ..pass, is_all_day: true })
+        or @lines.returning.has(Visit { party: pass.party, entry: :all_day, joined_at: old @now })
+    }
+  }
+
   (now, reopens_at, is_stopped) = (@now, @reopens_at(), @is_stopped())
   @book.begin_minute(now, is_stopped)
   admitted = @book.admit(now, pass => has_come_back(pass, now, reopens_at))
@@ -139,6 +173,9 @@ fn visit_for(pass: Pass, now: Int) -> Visit {
 }
 
 fn Day.dispatch(edit self, settings: Settings) {
+  claim @book == old @book
+  claim every visit in old @lines.returning { @is_serving(visit) }
+
   train = @lines.load(settings.share, settings.merge)
   if train.visits().last_where(visit => visit.entry == :walk_up) is some(visit) {
     @last_walk_up_wait = @now - visit.joined_at
