@@ -7,6 +7,9 @@ import ./station { Merge }
 // The sign either looks ahead, or repeats how long the last walk-up party to board had waited.
 pub type Method = forecast | last_rider
 
+// The two main lines usually fill a seat more of each train than the plan counts on.
+const typical_load = planned_seats + 1
+
 // The front party of the return line boards every train, and has about this many guests.
 const typical_party = 3
 
@@ -53,7 +56,7 @@ pub fn forecast(ahead: Int, passes: [Pass], outlook: Outlook, merge: Merge) -> S
     boarding = min(returning, return_seats(merge, outlook.share, came_earlier > 0))
     returning -= boarding
     came_earlier -= boarding
-    walk_up -= planned_seats - boarding
+    walk_up -= typical_load - boarding
     if walk_up < 0 { return time - outlook.now }
     time += 1
   }
