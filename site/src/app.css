@@ -1,0 +1,21 @@
+.console { max-width: 1560px; margin-inline: auto; padding: 0 20px 32px }
+
+main {
+  display: grid;
+  grid-template: "ride desk" auto "figures desk" 1fr / minmax(0, 1fr) 330px;
+  gap: 14px;
+  align-items: start;
+}
+
+.ride {
+  grid-area: ride;
+  overflow: hidden;
+  border: 1px solid var(--edge);
+  border-radius: 14px;
+  background: var(--panel);
+}
+
+@media (max-width: 1020px) {
+  .console { padding-inline: 10px }
+  main { grid-template: "ride" "desk" "figures" / minmax(0, 1fr) }
+}

@@ -1,0 +1,55 @@
+// The day that's being played, the manager's settings, and the clock that moves them along.
+import ./rules/day { Day }
+import ./rules/settings { Settings }
+
+pub table Speed | label: Str | minutes_a_second: F64 {
+  slow          | "1×"       | 1.0
+  brisk         | "4×"       | 4.0
+  fast          | "12×"      | 12.0
+}
+
+// A visitor takes over partway through the morning, so that there's something to see at once.
+const takeover_time = 120
+
+pub var day = morning()
+pub var settings = Settings {}
+pub var speed = Speed.slow
+var is_paused = false
+
+pub live is_playing = not @is_paused and not @day.is_over()
+pub live posted_wait = @day.posted_wait(@settings)
+
+fn morning() -> Day {
+  var started = Day(:busy)
+  for _ in 0..takeover_time { started.advance(Settings {}) }
+  started
+}
+
+pub fn toggle_pause() { @is_paused = not @is_paused }
+
+pub fn set_speed(chosen: Speed) { @speed = chosen }
+
+pub fn advance(minutes: Int) {
+  for _ in 0..minutes { @day.advance(@settings) }
+}
+
+pub fn run_to_close() {
+  while not @day.is_over() { advance(1) }
+}
+
+task keep_time {
+  run while @is_playing
+
+  var last_frame = await Window.next_frame(), minutes_due = 0.0
+  loop {
+    frame = await Window.next_frame()
+
+    // A hidden tab gets no frames, so a long gap counts as a short one.
+    minutes_due += min(frame - last_frame, 250.0) / 1000.0 * @speed.minutes_a_second
+    last_frame = frame
+    while minutes_due >= 1.0 {
+      advance(1)
+      minutes_due -= 1.0
+    }
+  }
+}

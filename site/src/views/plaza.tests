@@ -1,0 +1,26 @@
+import test_tabs { css }
+import ../helpers { later, noon, open_paused, skip }
+import ../rules/party { headcount }
+
+with test_tabs
+
+test "each line draws and counts every guest who's in it" {
+  tab = open_paused()
+  skip(tab, 15)
+  lines = later(noon(), 15).lines
+  counts = [lines.walk_up, lines.returning, lines.singles].map(line => headcount(line))
+  expect tab.texts(css(".headcount")) == counts.map(count => "{count} guests")
+  expect tab.count(css("#walk-up .guest")) == counts[0]
+  expect tab.count(css("#returns .guest")) == counts[1] + counts[2]
+}
+
+test "the boards show what the next guests are told and given" {
+  tab = open_paused()
+  next = later(noon(), 1)
+  newest = noon().book.passes.last() else panic("there are passes")
+  issued = next.book.passes.first_where(pass => pass.party.id > newest.party.id)
+    else panic("one is issued")
+  expect tab.texts(css(".board strong")) == ["{next.signs[120]} min", slot_text(issued.slot)]
+  tab.click("Run to close")
+  expect tab.texts(css(".board strong")) == ["Closed", "Closed"]
+}
