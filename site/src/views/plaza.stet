@@ -1,6 +1,7 @@
 // The foot of the ride: a sign over each entrance, and the lines behind them.
 import ../console
 import ../rules/clock { slot_text }
+import ./platform { Platform }
 import ./queue { Queue }
 import ./switchback { Switchback }
 
@@ -14,6 +15,7 @@ pub view Plaza() {
       <Board label="Walk-up wait" lamps={wait_text()}/>
       <Queue name="Walk-up line" line={console.day.lines.walk_up} ground={walk_up_ground}/>
     </div>
+    <Platform/>
     <div class="entrance entry-return_time" id="returns">
       <Board label="Next return time" lamps={offer_text()}/>
       <Queue name="Return line" line={console.day.lines.returning} ground={return_ground}/>
