@@ -15,6 +15,13 @@ main {
   background: var(--panel);
 }
 
+.desk {
+  grid-area: desk;
+  display: grid;
+  grid-template-columns: repeat(auto-fit, minmax(min(300px, 100%), 1fr));
+  gap: 14px;
+}
+
 @media (max-width: 1020px) {
   .console { padding-inline: 10px }
   main { grid-template: "ride" "desk" "figures" / minmax(0, 1fr) }

@@ -1,3 +1,4 @@
+import ./views/desk { MergePanel, SignPanel }
 import ./views/plaza { Plaza }
 import ./views/top_bar { TopBar }
 
@@ -8,6 +9,10 @@ view Page() {
       <section class="ride" aria-label="The ride">
         <Plaza/>
       </section>
+      <div class="desk">
+        <MergePanel/>
+        <SignPanel/>
+      </div>
     </main>
   </div>
 }

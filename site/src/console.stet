@@ -25,6 +25,8 @@ fn morning() -> Day {
   started
 }
 
+pub fn choose(chosen: Settings) { @settings = chosen }
+
 pub fn toggle_pause() { @is_paused = not @is_paused }
 
 pub fn set_speed(chosen: Speed) { @speed = chosen }

@@ -1,0 +1,101 @@
+// The manager's settings for the merge and for the sign.
+import ../console
+import ../rules/capacity { planned_seats }
+import ../rules/settings { Settings }
+import ../rules/sign { Method }
+import ../rules/station { Merge }
+import ../rules/train { train_seats }
+
+pub table merge_label(merge: Merge) -> Str {
+  :returns_first => "Returns first"
+  :take_turns    => "Take turns"
+  :longest_wait  => "Longest wait"
+}
+
+table method_label(method: Method) -> Str {
+  :forecast   => "Forecast"
+  :last_rider => "Last rider's wait"
+}
+
+pub view MergePanel() {
+  settings = console.settings
+
+  <section class="panel">
+    <h2>"Merge the lines"</h2>
+    <label>
+      <span class="reading">
+        "Walk-up minimum" <b>"{settings.share} of {train_seats} seats"</b>
+      </span>
+      <input
+        type="range"
+        class="entry-walk_up"
+        aria-label="Walk-up minimum"
+        min="4"
+        max="14"
+        value={settings.share}
+        on.input={console.choose(Settings { ..console.settings, share: value })}
+      />
+      <small class="hint">
+        "That leaves {planned_seats - settings.share} a train to promise, and {train_seats - planned_seats} for gaps."
+      </small>
+    </label>
+    <fieldset>
+      <legend>"After the minimum"</legend>
+      <div class="segmented">
+        for merge in Merge.all {
+          <button
+            aria-pressed={merge == settings.merge}
+            on.click={console.choose(Settings { ..console.settings, merge })}
+          >
+            {merge_label(merge)}
+          </button>
+        }
+      </div>
+    </fieldset>
+    <Switch
+      label="Hand out return times"
+      is_on={settings.is_issuing}
+      on.flip={console.choose(Settings { ..console.settings, is_issuing: value })}
+    />
+    <Switch
+      label="Open the single-rider line"
+      is_on={settings.has_single_line}
+      on.flip={console.choose(Settings { ..console.settings, has_single_line: value })}
+    />
+  </section>
+}
+
+pub view SignPanel() {
+  settings = console.settings
+
+  <section class="panel">
+    <h2>"Set the sign"</h2>
+    <div class="segmented" role="group" aria-label="What the sign goes by">
+      for method in Method.all {
+        <button
+          aria-pressed={method == settings.method}
+          on.click={console.choose(Settings { ..console.settings, method })}
+        >
+          {method_label(method)}
+        </button>
+      }
+    </div>
+    <label>
+      <span class="reading">"Safety margin" <b>"+{settings.padding} min"</b></span>
+      <input
+        type="range"
+        aria-label="Safety margin"
+        min="0"
+        max="20"
+        value={settings.padding}
+        on.input={console.choose(Settings { ..console.settings, padding: value })}
+      />
+    </label>
+  </section>
+}
+
+view Switch(label: Str, is_on: Bool, on.flip: Bool) {
+  <label>
+    <input type="checkbox" role="switch" checked={is_on} on.change={on.flip(checked)}/>{label}
+  </label>
+}

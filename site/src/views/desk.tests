@@ -1,0 +1,42 @@
+import test_tabs { css }
+import ../helpers { later, noon, open_paused, skip }
+import ../rules/party { headcount }
+
+with test_tabs
+
+test "a larger walk-up minimum shortens the posted wait, and pushes return times back" {
+  tab = open_paused()
+  expect tab.texts(css(".board strong")) == ["35 min", "13:00–13:15"]
+  tab.type("Walk-up minimum", "14")
+  expect tab.is_visible("14 of 20 seats")
+  expect tab.is_visible("That leaves 4 a train to promise, and 2 for gaps.")
+
+  // The 323 in line get 15 seats a train. The 692 with promises get 4, which takes until 14:53.
+  expect tab.texts(css(".board strong")) == ["25 min", "14:45–15:00"]
+}
+
+test "the safety margin is added to the sign at once" {
+  tab = open_paused()
+  tab.type("Safety margin", "20")
+  expect tab.texts(css("#walk-up .board strong")) == ["55 min"]
+}
+
+test "return times can be paused, and handed out again" {
+  tab = open_paused()
+  tab.click("Hand out return times")
+  expect tab.texts(css("#returns .board strong")) == ["Paused"]
+  tab.click("Hand out return times")
+  expect tab.texts(css("#returns .board strong")) == ["13:00–13:15"]
+}
+
+test "the day goes on under all the settings that were chosen" {
+  tab = open_paused()
+  tab.click("Take turns")
+  tab.click("Open the single-rider line")
+  tab.click("Last rider's wait")
+  skip(tab, 60)
+  chosen = Settings { merge: :take_turns, has_single_line: false, method: :last_rider }
+  lines = later(noon(), 60, settings: chosen).lines
+  expect tab.texts(css(".headcount"))
+    == ["{headcount(lines.walk_up)} guests", "{headcount(lines.returning)} guests", "0 guests"]
+}
