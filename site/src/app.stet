@@ -1,3 +1,4 @@
+import ./views/breakdown { BreakdownPanel }
 import ./views/desk { MergePanel, SignPanel }
 import ./views/plaza { Plaza }
 import ./views/top_bar { TopBar }
@@ -10,6 +11,7 @@ view Page() {
         <Plaza/>
       </section>
       <div class="desk">
+        <BreakdownPanel/>
         <MergePanel/>
         <SignPanel/>
       </div>

@@ -1,5 +1,6 @@
 // The day that's being played, the manager's settings, and the clock that moves them along.
-import ./rules/day { Day }
+import ./rules/day { Day, Fault }
+import ./rules/report
 import ./rules/settings { Settings }
 
 pub table Speed | label: Str | minutes_a_second: F64 {
@@ -18,6 +19,7 @@ var is_paused = false
 
 pub live is_playing = not @is_paused and not @day.is_over()
 pub live posted_wait = @day.posted_wait(@settings)
+pub live waits = report.waits_of(@day.departures)
 
 fn morning() -> Day {
   var started = Day(:busy)
@@ -26,6 +28,12 @@ fn morning() -> Day {
 }
 
 pub fn choose(chosen: Settings) { @settings = chosen }
+
+pub fn stop(fault: Fault) { @day.stop(fault) }
+
+pub fn extend_stop(minutes: Size) { @day.extend_stop(minutes) }
+
+pub fn restart() { @day.restart() }
 
 pub fn toggle_pause() { @is_paused = not @is_paused }
 
