@@ -37,6 +37,8 @@
 .entry-all_day { --tint: var(--all-day) }
 .entry-single { --tint: var(--single) }
 
+.segmented { background: var(--muted) }
+
 .panel {
   display: flex;
   flex-direction: column;

@@ -1,6 +1,7 @@
 import ./views/breakdown { BreakdownPanel }
 import ./views/desk { MergePanel, SignPanel }
 import ./views/plaza { Plaza }
+import ./views/skyline { Skyline }
 import ./views/top_bar { TopBar }
 
 view Page() {
@@ -8,6 +9,7 @@ view Page() {
     <TopBar/>
     <main>
       <section class="ride" aria-label="The ride">
+        <Skyline/>
         <Plaza/>
       </section>
       <div class="desk">

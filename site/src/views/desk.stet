@@ -28,7 +28,6 @@ pub view MergePanel() {
       </span>
       <input
         type="range"
-        class="entry-walk_up"
         aria-label="Walk-up minimum"
         min="4"
         max="14"
