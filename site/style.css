@@ -53,3 +53,19 @@
 .panel h2 { margin: 0; font-size: 15px }
 .panel p { margin: 0 }
 .hint { color: var(--faint); font-size: 12.5px; line-height: 1.4 }
+
+.legend {
+  display: flex;
+  flex-wrap: wrap;
+  gap: 2px 14px;
+  margin: 0;
+  padding: 0;
+  color: var(--faint);
+  font-size: 12.5px;
+}
+
+.legend li { display: flex; align-items: center; gap: 5px; margin: 0 }
+.legend li::before { content: ""; width: 10px; height: 10px; border-radius: 3px; background: var(--tint) }
+
+.hover-band { fill: transparent }
+g:hover > .hover-band { fill: #ffffff30 }

@@ -22,6 +22,12 @@ main {
   gap: 14px;
 }
 
+.figures { grid-area: figures; display: grid; grid-template-columns: repeat(2, minmax(0, 1fr)); gap: 14px }
+
+@media (max-width: 700px) {
+  .figures { grid-template-columns: minmax(0, 1fr) }
+}
+
 @media (max-width: 1020px) {
   .console { padding-inline: 10px }
   main { grid-template: "ride" "desk" "figures" / minmax(0, 1fr) }

@@ -1,6 +1,8 @@
+import widgets/tooltips
 import ./views/breakdown { BreakdownPanel }
 import ./views/desk { MergePanel, SignPanel }
 import ./views/plaza { Plaza }
+import ./views/seat_chart { SeatChart }
 import ./views/skyline { Skyline }
 import ./views/top_bar { TopBar }
 
@@ -17,6 +19,10 @@ view Page() {
         <MergePanel/>
         <SignPanel/>
       </div>
+      <div class="figures">
+        <SeatChart/>
+      </div>
     </main>
+    <tooltips.Tooltips delay={50ms}/>
   </div>
 }

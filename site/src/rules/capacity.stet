@@ -10,8 +10,9 @@ pub const planned_seats = 18
 pub data Outlook { now: Size, running_from: Size, share: Share, in_return_line: Size }
   where now <= running_from
 
-// How the seats that are still to leave in one slot are spoken for.
-pub data SlotPlan { walk_up: Int, booked: Int, backlog: Int, free: Int }
+// How the seats that are still to leave in one slot are spoken for. `carried_over` is the part of
+// `booked` that the slot has no room for, after a stop or a rise in the walk-up share.
+pub data SlotPlan { walk_up: Int, booked: Int, carried_over: Int, backlog: Int, free: Int }
 
 // The seats that return times can have before `time`, once the walk-up line has had its share.
 pub spec fn Outlook.seats_before(self, time: Int) -> Int {
@@ -72,7 +73,14 @@ pub fn plan(passes: [Pass], outlook: Outlook) -> List<SlotPlan> {
     backlog = min(unplaced, max(0, spare))
     is_on_offer = slot_start(slot) > outlook.now and trains == slot_minutes
     free = if is_on_offer { max(0, min(spare - backlog, spare_today)) } else { 0 }
-    plans.push(SlotPlan { walk_up: trains * outlook.share, booked: bookings[slot], backlog, free })
+    plans.push(SlotPlan {
+      walk_up: trains * outlook.share,
+      booked: bookings[slot],
+      carried_over: max(0, -spare),
+      backlog,
+      free,
+    })
+
     unplaced = max(0, unplaced - spare)
   }
 

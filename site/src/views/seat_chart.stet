@@ -1,0 +1,93 @@
+// A bar for each slot. Its seats that have left are solid, and those still to leave are pale.
+import markup
+import ../console
+import ../rules/capacity { SlotPlan }
+import ../rules/clock { Slot, slot_count, slot_minutes, slot_start, slot_text }
+import ../rules/party { Entry }
+import ../rules/report
+import ../rules/train { train_seats }
+import ./chart { DayChart }
+
+const slot_seats = slot_minutes * train_seats
+
+// The parts of a bar, from the bottom up.
+table Use     | words: Str                  | tint: Literal       | is_planned: Bool {
+  walk_up     | "walked up"                 | "entry-walk_up"     | false
+  return_time | "came at their return time" | "entry-return_time" | false
+  all_day     | "used an all-day pass"      | "entry-all_day"     | false
+  single      | "rode single"               | "entry-single"      | false
+  share       | "kept for walk-ups"         | "entry-walk_up"     | true
+  promised    | "promised"                  | "entry-return_time" | true
+  backlog     | "held for the backlog"      | "entry-all_day"     | true
+  free        | "free"                      | "free-seats"        | true
+}
+
+data Piece { key use: Use, from: Int, seats: Int }
+
+pub view SeatChart() {
+  live boarded = Entry.all.map(entry => report.boarded_by_slot(console.waits, entry))
+  live plans = capacity.plan(console.day.book.passes, console.day.outlook(console.settings))
+
+  <section class="panel" id="seats">
+    <hgroup>
+      <h2>"Where the seats go"</h2>
+      <p class="hint">
+        "Seats in each 15-minute slot. Solid ones have left, and pale ones are the plan."
+      </p>
+    </hgroup>
+    <DayChart label="Seats in each slot of the day" top={slot_seats}>
+      for slot in 0..slot_count {
+        <Bar slot={slot} pieces={stack(@boarded, slot, @plans[slot])}/>
+      }
+    </DayChart>
+    <ul class="legend">
+      <li class="entry-walk_up">"Walk-up"</li>
+      <li class="entry-return_time">"Return time"</li>
+      <li class="entry-all_day">"Backlog"</li>
+      <li class="entry-single">"Single rider"</li>
+      <li class="free-seats">"Free to promise"</li>
+    </ul>
+  </section>
+}
+
+view Bar(slot: Slot, pieces: List<Piece>) {
+  <g class="bar" data-tip={markup.attribute_text(describe(slot, pieces))}>
+    <rect class="hover-band" x={slot_start(slot)} width={slot_minutes} height={slot_seats}/>
+    for piece in pieces {
+      <rect
+        class="piece {piece.use.tint}"
+        class.planned={piece.use.is_planned}
+        x={slot_start(slot) + 1}
+        y={piece.from}
+        width={slot_minutes - 2}
+        height={piece.seats}
+      />
+    }
+  </g>
+}
+
+fn stack(boarded: [List<Int>], slot: Slot, plan: SlotPlan) -> List<Piece> {
+  var pieces = List<Piece>(), from = 0
+  for use in Use.all {
+    seats = match use {
+      :walk_up => boarded[Int(Entry.walk_up)][slot]
+      :return_time => boarded[Int(Entry.return_time)][slot]
+      :all_day => boarded[Int(Entry.all_day)][slot]
+      :single => boarded[Int(Entry.single)][slot]
+      :share => plan.walk_up
+      :promised => plan.booked - plan.carried_over
+      :backlog => plan.backlog
+      :free => plan.free
+    }
+
+    if seats > 0 { pieces.push(Piece { use, from, seats }) }
+    from += seats
+  }
+
+  pieces
+}
+
+fn describe(slot: Slot, pieces: [Piece]) -> Text {
+  if pieces.is_empty() { return "{slot_text(slot)}: no seats" }
+  "{slot_text(slot)}: " + pieces.map(piece => "{piece.seats} {piece.use.words}").join(", ")
+}
