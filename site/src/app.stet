@@ -3,6 +3,7 @@ import ./views/breakdown { BreakdownPanel }
 import ./views/desk { MergePanel, SignPanel }
 import ./views/plaza { Plaza }
 import ./views/seat_chart { SeatChart }
+import ./views/sign_chart { SignChart }
 import ./views/skyline { Skyline }
 import ./views/top_bar { TopBar }
 
@@ -21,6 +22,7 @@ view Page() {
       </div>
       <div class="figures">
         <SeatChart/>
+        <SignChart/>
       </div>
     </main>
     <tooltips.Tooltips delay={50ms}/>

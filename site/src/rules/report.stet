@@ -2,7 +2,7 @@
 // as much as someone alone.
 import ./clock { closing, slot_count, slot_minutes }
 import ./day { Departure }
-import ./party { Entry, PartySize }
+import ./party { Entry, PartySize, Visit }
 import ./train { train_seats }
 
 // A sign is fair to a guest who waits no longer than it said, and at most this much less.
@@ -23,17 +23,20 @@ pub fn Wait.verdict(self) -> Verdict {
   }
 }
 
+pub fn wait_until(visit: Visit, time: Int) -> Wait {
+  Wait {
+    guests: visit.party.size,
+    entry: visit.entry,
+    joined_at: visit.joined_at,
+    minutes: time - visit.joined_at,
+    posted: visit.posted,
+  }
+}
+
 pub fn waits_of(departures: [Departure]) -> List<Wait> {
-  departures.flat_map(departure => departure.train.seatings.map(seating => {
-    visit = seating.visit
-    Wait {
-      guests: visit.party.size,
-      entry: visit.entry,
-      joined_at: visit.joined_at,
-      minutes: departure.time - visit.joined_at,
-      posted: visit.posted,
-    }
-  }))
+  departures.flat_map(
+    departure => departure.train.seatings.map(seating => wait_until(seating.visit, departure.time))
+  )
 }
 
 pub fn guests_in(waits: [Wait]) -> Int { waits.sum(wait => wait.guests) }

@@ -1,0 +1,81 @@
+// What the sign said all day, over the waits of the guests who joined the line on its word.
+import markup
+import ../console
+import ../rules/clock { closing, time_text }
+import ../rules/report { Tally }
+import ./chart { DayChart }
+
+const bar_minutes = 5
+
+// The walk-up guests who joined in a few minutes. While any are in line, their wait is still
+// growing.
+data Cohort { key start: Int, tally: Tally, is_waiting: Bool }
+
+pub view SignChart() {
+  live signs = console.day.signs.first_items(closing).list()
+  live cohorts = walk_up_cohorts()
+  live highest = max(@signs.max() else 1, @cohorts.map(cohort => cohort.tally.waited).max() else 1)
+  live top = @highest.ceil_div(30) * 30
+
+  <section class="panel" id="sign">
+    <hgroup>
+      <h2>"The sign against the real wait"</h2>
+      <p class="hint">"Minutes in the walk-up line, by the time that guests joined it."</p>
+    </hgroup>
+    <DayChart label="The posted and the real wait through the day" top={@top}>
+      for cohort in @cohorts {
+        <g class="cohort {tone(cohort)}" data-tip={markup.attribute_text(describe(cohort))}>
+          <rect class="hover-band" x={cohort.start} width={bar_minutes} height={@top}/>
+          <rect
+            class="waited"
+            x={cohort.start}
+            width={bar_minutes - 1}
+            height={cohort.tally.waited}
+          />
+        </g>
+      }
+      <path class="posted" d={step_line(@signs)}/>
+    </DayChart>
+    <ul class="legend">
+      <li class="posted">"The sign"</li>
+      <li class="within">"Waited no longer"</li>
+      <li class="over">"Waited longer"</li>
+      <li class="waiting">"Still in line"</li>
+    </ul>
+  </section>
+}
+
+fn walk_up_cohorts() -> List<Cohort> {
+  line = console.day.lines.walk_up
+  waits = console.waits.filter(wait => wait.entry == :walk_up)
+    + line.map(visit => report.wait_until(visit, console.day.now))
+  var cohorts = List<Cohort>()
+  for index, period in report.by_period(waits, bar_minutes) {
+    tally = report.tally(period) else continue
+    is_waiting = line.any(visit => visit.joined_at / bar_minutes == index)
+    cohorts.push(Cohort { start: index * bar_minutes, tally, is_waiting })
+  }
+
+  cohorts
+}
+
+fn tone(cohort: Cohort) -> Literal {
+  if cohort.tally.waited > cohort.tally.posted { return "over" }
+  if cohort.is_waiting { "waiting" } else { "within" }
+}
+
+fn describe(cohort: Cohort) -> Text {
+  ending = if cohort.is_waiting { " so far" } else { "" }
+  "Joined from {time_text(cohort.start)}: told {cohort.tally.posted} min, waited {cohort.tally.waited}{ending}"
+}
+
+fn step_line(signs: [Int]) -> Text {
+  var path = "M0 {signs.first() else 0}"
+  for time in 1..signs.size {
+    if signs[time] != signs[time - 1] { path.add("H{time}V{signs[time]}") }
+  }
+
+  "{path}H{signs.size}"
+}
+
+expect step_line([5, 5, 15, 10, 10]) == "M0 5H2V15H3V10H5"
