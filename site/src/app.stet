@@ -1,6 +1,7 @@
 import widgets/tooltips
 import ./views/breakdown { BreakdownPanel }
 import ./views/desk { MergePanel, SignPanel }
+import ./views/kiosk { Kiosk }
 import ./views/plaza { Plaza }
 import ./views/seat_chart { SeatChart }
 import ./views/sign_chart { SignChart }
@@ -19,6 +20,7 @@ view Page() {
         <BreakdownPanel/>
         <MergePanel/>
         <SignPanel/>
+        <Kiosk/>
       </div>
       <div class="figures">
         <SeatChart/>

@@ -1,7 +1,9 @@
 // The day that's being played, the manager's settings, and the clock that moves them along.
 import ./rules/day { Day, Fault }
+import ./rules/party { Party, PartySize }
 import ./rules/report
 import ./rules/settings { Settings }
+import ./rules/whereabouts
 
 pub table Speed | label: Str | minutes_a_second: F64 {
   slow          | "1×"       | 1.0
@@ -16,10 +18,12 @@ pub var day = morning()
 pub var settings = Settings {}
 pub var speed = Speed.slow
 var is_paused = false
+var your_party: Party? = none
 
 pub live is_playing = not @is_paused and not @day.is_over()
 pub live posted_wait = @day.posted_wait(@settings)
 pub live waits = report.waits_of(@day.departures)
+pub live yours = if @your_party is some(party) { whereabouts.find(@day, party) } else { none }
 
 fn morning() -> Day {
   var started = Day(:busy)
@@ -34,6 +38,10 @@ pub fn stop(fault: Fault) { @day.stop(fault) }
 pub fn extend_stop(minutes: Size) { @day.extend_stop(minutes) }
 
 pub fn restart() { @day.restart() }
+
+pub fn send_to_line(size: PartySize) { @your_party = @day.send_to_line(size, @settings) }
+
+pub fn send_for_slot(size: PartySize) { @your_party = @day.send_for_slot(size, @settings) }
 
 pub fn toggle_pause() { @is_paused = not @is_paused }
 

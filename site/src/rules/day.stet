@@ -135,9 +135,25 @@ fn Day.receive(edit self, arrival: Arrival, posted: Int, settings: Settings) {
   }
 }
 
-fn Day.new_party(edit self, size: PartySize) -> Party {
+// Puts a party of the visitor's own in the walk-up line, unless that has closed.
+pub fn Day.send_to_line(edit self, size: PartySize, settings: Settings) -> Party? {
+  if not @is_open() { return none }
+  party = @new_party(size, is_yours: true)
+  posted = @posted_wait(settings)
+  @lines.join(Visit { party, entry: :walk_up, joined_at: @now, posted })
+  party
+}
+
+// Gives a party of the visitor's own the next return time, if there's one to be had.
+pub fn Day.send_for_slot(edit self, size: PartySize, settings: Settings) -> Party? {
+  party = @new_party(size, is_yours: true)
+  _ = try @offer_slot(party, closing, settings)
+  party
+}
+
+fn Day.new_party(edit self, size: PartySize, is_yours: Bool = false) -> Party {
   @parties_seen += 1
-  Party { id: @parties_seen, size }
+  Party { id: @parties_seen, size, is_yours }
 }
 
 fn Day.offer_slot(edit self, party: Party, latest: Int, settings: Settings) -> Slot? {

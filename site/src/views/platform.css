@@ -10,4 +10,5 @@ figcaption { margin-top: 4px; text-align: center; font-variant-numeric: tabular-
 .riders path { stroke: var(--tint); stroke-linecap: round }
 .bench { stroke-width: 27 }
 .link { stroke-width: 11 }
+.yours :global(.rider) { fill: white }
 .rider { fill: color-mix(in srgb, var(--tint) 30%, #0a0f1c) }

@@ -40,7 +40,7 @@ view Riders(seating: Seating, earlier: [Seating]) {
   first = earlier.sum(other => other.seats_in(row))
   first_behind = earlier.sum(other => other.seats_in(row + 1))
 
-  <g class="riders entry-{seating.visit.entry.name}">
+  <g class="riders entry-{seating.visit.entry.name}" class.yours={seating.visit.party.is_yours}>
     if seating.behind > 0 {
       <path
         class="link"

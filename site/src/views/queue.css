@@ -13,6 +13,7 @@ figcaption {
 
 svg { display: block; width: 100%; border-radius: 8px; background: var(--well) }
 .rail { stroke: var(--edge); stroke-width: 1.5; stroke-linecap: round }
+.ring { fill: #ffffff50; stroke: white; stroke-width: 2 }
 .party { fill: var(--tint) }
 
 @media (prefers-reduced-motion: no-preference) {

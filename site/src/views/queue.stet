@@ -29,6 +29,10 @@ view Huddle(spot: Spot) {
   party = spot.visit.party
 
   <g class="party entry-{spot.visit.entry.name}" style.translate="{spot.x}px {spot.y}px">
+    if party.is_yours {
+      length = party_length(party.size) + 6
+      <rect class="ring" x={-length / 2} y="-11" width={length} height="22" rx="7"/>
+    }
     for guest in 0..party.size {
       (x, y) = place_in_party(guest, party.size)
       <circle class="guest" cx={x} cy={y} r="3.5"/>

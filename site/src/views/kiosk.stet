@@ -1,0 +1,88 @@
+// Sends in a party of the visitor's own, and follows it on a ticket.
+import ../console
+import ../rules/clock { closing, slot_text, time_text }
+import ../rules/party { PartySize, Visit, largest_party }
+import ../rules/train { Seating }
+import ../rules/whereabouts { Whereabouts }
+
+pub view Kiosk() {
+  var size: PartySize = 4
+  live can_send = console.day.is_open() and console.yours is none | some(:rode(_, _))
+  live offer = console.day.next_slot(@size, console.settings)
+
+  <section class="panel">
+    <h2>"Send in a party of your own"</h2>
+    <div class="segmented" role="group" aria-label="Party size">
+      for choice in 1..=largest_party {
+        <button
+          aria-label="Party of {choice}"
+          aria-pressed={choice == @size}
+          on.click={@size = choice}
+        >
+          "{choice}"
+        </button>
+      }
+    </div>
+    <div class="ways-in">
+      <button disabled={not @can_send} on.click={console.send_to_line(@size)}>
+        "Stand in line"
+      </button>
+      <button disabled={not @can_send or @offer is none} on.click={console.send_for_slot(@size)}>
+        if @offer is some(slot) { "Take {slot_text(slot)}" } else { "No return times" }
+      </button>
+    </div>
+    if console.yours is some(yours) {
+      <Ticket yours={yours}/>
+    } else {
+      <p class="hint">"Try taking a return time, and then breaking the ride just before it."</p>
+    }
+  </section>
+}
+
+view Ticket(yours: Whereabouts) {
+  <div class="ticket">
+    match yours {
+      :holding(pass) if pass.is_all_day => <Print
+        size={pass.party.size}
+        headline="Valid all day"
+        detail="The ride was stopped in your {slot_text(pass.slot)} slot. Come back any time before {time_text(closing)}."
+      />
+      :holding(pass) => <Print
+        size={pass.party.size}
+        headline={slot_text(pass.slot)}
+        detail="Enjoy the park, and come back then."
+      />
+      :in_line(visit, ahead) => <Print
+        size={visit.party.size}
+        headline="{ahead} ahead of you"
+        detail="In line since {time_text(visit.joined_at)}. {how_text(visit)}"
+      />
+      :rode(seating, time) => <Print
+        size={seating.visit.party.size}
+        headline="Rode at {time_text(time)}"
+        detail={ride_text(seating, time)}
+      />
+    }
+  </div>
+}
+
+view Print(size: PartySize, headline: Str, detail: Str) {
+  <p class="admit">"The Kestrel · Admit {size}"</p>
+  <p class="headline">{headline}</p>
+  <p>{detail}</p>
+}
+
+fn ride_text(seating: Seating, time: Int) -> Text {
+  row = seating.row + 1
+  rows = if seating.behind > 0 { "rows {row} and {row + 1}" } else { "row {row}" }
+  "You waited {time - seating.visit.joined_at} min, and sat in {rows}. {how_text(seating.visit)}"
+}
+
+fn how_text(visit: Visit) -> Text {
+  match visit.entry {
+    :walk_up => "The sign said {visit.posted} min."
+    :return_time => "You came at your return time."
+    :all_day => "You used an all-day pass."
+    :single => "You came as a single rider."
+  }
+}

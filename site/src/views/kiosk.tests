@@ -1,0 +1,49 @@
+import test_tabs { BrowserTab, css }
+import ../helpers { open_paused, skip }
+
+with test_tabs
+
+fn ticket(tab: BrowserTab) -> List<Text> { tab.texts(css(".ticket p")) }
+
+test "a party in the walk-up line is ringed, and is told how its wait compared with the sign" {
+  tab = open_paused()
+  tab.click("Party of 6")
+  tab.double_click("Stand in line")
+  expect ticket(tab)
+    == ["The Kestrel · Admit 6", "323 ahead of you", "In line since 12:00. The sign said 35 min."]
+  expect tab.count(css("#walk-up .ring")) == 1 and tab.is_visible("329 guests")
+  skip(tab, 45)
+  minutes = ticket(tab)[1].strip_prefix("Rode at 12:")?.to_int() else panic("it has ridden")
+  expect ticket(tab)[2].starts_with("You waited {minutes} min, and sat in rows ")
+  expect tab.is_enabled("Stand in line")
+}
+
+test "a party gets the slot that its button named, and rides on it" {
+  tab = open_paused()
+  tab.click("Take 13:00–13:15")
+  expect ticket(tab)[1] == "13:00–13:15" and tab.is_disabled("Stand in line")
+  skip(tab, 90)
+  expect ticket(tab)[1].starts_with("Rode at 13:")
+  expect ticket(tab)[2].ends_with("You came at your return time.")
+}
+
+test "a slot that's lost to a breakdown is still good hours later" {
+  tab = open_paused()
+  tab.click("Take 13:00–13:15")
+  skip(tab, 60)
+  tab.click("Lift motor, 50 min")
+  for _ in 0..8 { tab.click("Needs 15 min more") }
+  skip(tab, 165)
+  expect ticket(tab)[1] == "Valid all day"
+  skip(tab, 120)
+  expect ticket(tab)[1].starts_with("Rode at ")
+    and ticket(tab)[2].ends_with("You used an all-day pass.")
+}
+
+test "there's no slot to take while return times are paused, and no way in after closing" {
+  tab = open_paused()
+  tab.click("Hand out return times")
+  expect tab.is_disabled("No return times") and tab.is_enabled("Stand in line")
+  skip(tab, 480)
+  expect tab.is_disabled("Stand in line")
+}
