@@ -24,6 +24,8 @@ main {
 
 .figures { grid-area: figures; display: grid; grid-template-columns: repeat(2, minmax(0, 1fr)); gap: 14px }
 
+.full-width { grid-column: 1 / -1; gap: 16px }
+
 @media (max-width: 700px) {
   .figures { grid-template-columns: minmax(0, 1fr) }
 }

@@ -1,8 +1,10 @@
 import widgets/tooltips
 import ./views/breakdown { BreakdownPanel }
 import ./views/desk { MergePanel, SignPanel }
+import ./views/hours { Hours }
 import ./views/kiosk { Kiosk }
 import ./views/plaza { Plaza }
+import ./views/scorecard { Scorecard }
 import ./views/seat_chart { SeatChart }
 import ./views/sign_chart { SignChart }
 import ./views/skyline { Skyline }
@@ -25,6 +27,11 @@ view Page() {
       <div class="figures">
         <SeatChart/>
         <SignChart/>
+        <section class="panel full-width">
+          <h2>"What guests have endured"</h2>
+          <Scorecard/>
+          <Hours/>
+        </section>
       </div>
     </main>
     <tooltips.Tooltips delay={50ms}/>

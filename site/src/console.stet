@@ -23,6 +23,7 @@ var your_party: Party? = none
 pub live is_playing = not @is_paused and not @day.is_over()
 pub live posted_wait = @day.posted_wait(@settings)
 pub live waits = report.waits_of(@day.departures)
+pub live tallies = report.tally_lines(@waits)
 pub live yours = if @your_party is some(party) { whereabouts.find(@day, party) } else { none }
 
 fn morning() -> Day {

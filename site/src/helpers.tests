@@ -1,6 +1,7 @@
 // Steps and answers that the page tests share.
 import test_tabs { BrowserTab, css, open_tab }
 import ./rules/day { Day }
+import ./rules/party { Entry }
 import ./rules/settings { Settings }
 
 // Opens the page, and holds its clock at noon.
@@ -22,4 +23,37 @@ pub fn noon() -> Day { later(Day(:busy), 120) }
 pub fn later(take day: Day, minutes: Int, settings: Settings = Settings {}) -> Day {
   for _ in 0..minutes { day.advance(settings) }
   day
+}
+
+pub data Guest { entry: Entry, joined_at: Int, told: Int, waited: Int }
+
+// Lists the riders one by one, which is a slow way to the figures that needs no weights.
+pub fn guests_of(day: Day) -> List<Guest> {
+  var guests = List<Guest>()
+  for departure in day.departures {
+    for visit in departure.train.visits() {
+      waited = departure.time - visit.joined_at
+      guests.grow_by(visit.party.size, Guest {
+        entry: visit.entry,
+        joined_at: visit.joined_at,
+        told: visit.posted,
+        waited,
+      })
+    }
+  }
+
+  guests
+}
+
+pub fn mean(guests: [Guest], figure: fn(Guest) -> Int) -> Int {
+  (F64(guests.sum(figure)) / F64(guests.size)).round().to_int() else panic("there are guests")
+}
+
+// Breaks the ride at noon and plays on until two, both on the page and in the day that's returned.
+pub fn play_a_breakdown(tab: BrowserTab) -> Day {
+  tab.click("Stuck restraint, 25 min")
+  skip(tab, 120)
+  var day = noon()
+  day.stop(:restraint)
+  later(day, 120)
 }

@@ -100,3 +100,15 @@ pub fn percent_filled(departures: [Departure]) -> Int? {
 fn percent(part: Int, whole: Int) -> Int { rounded_div(part * 100, whole) }
 
 fn rounded_div(total: Int, count: Int) -> Int { (2 * total + count) / (2 * count) }
+
+// A tally for each line. It's none until someone from that line has ridden.
+pub data Tallies { riders: Int, walk_up: Tally?, returning: Tally?, singles: Tally? }
+
+pub fn tally_lines(waits: [Wait]) -> Tallies {
+  Tallies {
+    riders: guests_in(waits),
+    walk_up: tally(waits.filter(wait => wait.entry == :walk_up)),
+    returning: tally(waits.filter(wait => wait.entry is :return_time | :all_day)),
+    singles: tally(waits.filter(wait => wait.entry == :single)),
+  }
+}

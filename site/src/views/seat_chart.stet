@@ -1,4 +1,4 @@
-// A bar for each slot. Its seats that have left are solid, and those still to leave are pale.
+// A bar for each slot. Its seats that have left are solid, and those still to leave are dim.
 import markup
 import ../console
 import ../rules/capacity { SlotPlan }
@@ -32,7 +32,7 @@ pub view SeatChart() {
     <hgroup>
       <h2>"Where the seats go"</h2>
       <p class="hint">
-        "Seats in each 15-minute slot. Solid ones have left, and pale ones are the plan."
+        "Seats in each 15-minute slot. Solid ones have left, and dim ones are the plan."
       </p>
     </hgroup>
     <DayChart label="Seats in each slot of the day" top={slot_seats}>
