@@ -1,8 +1,10 @@
 import widgets/tooltips
+import ./console
 import ./views/breakdown { BreakdownPanel }
 import ./views/desk { MergePanel, SignPanel }
 import ./views/hours { Hours }
 import ./views/kiosk { Kiosk }
+import ./views/new_day { ClosingReport }
 import ./views/plaza { Plaza }
 import ./views/scorecard { Scorecard }
 import ./views/seat_chart { SeatChart }
@@ -34,6 +36,7 @@ view Page() {
         </section>
       </div>
     </main>
+    if console.day.is_over() { <ClosingReport/> }
     <tooltips.Tooltips delay={50ms}/>
   </div>
 }

@@ -1,4 +1,5 @@
 // The day that's being played, the manager's settings, and the clock that moves them along.
+import ./rules/crowd { Crowd }
 import ./rules/day { Day, Fault }
 import ./rules/party { Party, PartySize }
 import ./rules/report
@@ -30,6 +31,12 @@ fn morning() -> Day {
   var started = Day(:busy)
   for _ in 0..takeover_time { started.advance(Settings {}) }
   started
+}
+
+pub fn start_day(crowd: Crowd) {
+  @day = Day(crowd)
+  @your_party = none
+  @is_paused = false
 }
 
 pub fn choose(chosen: Settings) { @settings = chosen }

@@ -2,6 +2,7 @@
 import icons { Icon }
 import ../console { Speed }
 import ../rules/clock { time_text }
+import ./new_day { NewDayButton }
 
 pub view TopBar() {
   live is_over = console.day.is_over()
@@ -35,6 +36,7 @@ pub view TopBar() {
       <button class="ghost" disabled={@is_over} on.click={console.run_to_close()}>
         "Run to close"
       </button>
+      <NewDayButton/>
     </div>
   </header>
 }

@@ -1,0 +1,65 @@
+// The two dialogs that lead to a new day: one that's asked for, and the report at closing.
+import widgets/dialog { Dialog }
+import ../console
+import ../rules/clock { time_text }
+import ../rules/crowd { Crowd }
+import ./scorecard { Scorecard }
+
+table outlook_text(crowd: Crowd) -> Str {
+  :quiet  => "Hardly a line, unless something breaks."
+  :busy   => "More guests than seats for most of the day."
+  :packed => "Far more guests than the ride can carry."
+}
+
+pub view NewDayButton() {
+  var is_choosing = false
+
+  <button on.click={@is_choosing = true}>"New day"</button>
+  if @is_choosing {
+    <Dialog class="roomy" aria-label="Start a new day" on.close={@is_choosing = false}>
+      <h2>"Start a new day"</h2>
+      <CrowdPicker on.start={@is_choosing = false}/>
+      <footer>
+        <button autofocus on.click={@is_choosing = false}>"Stay with this day"</button>
+      </footer>
+    </Dialog>
+  }
+}
+
+pub view ClosingReport() {
+  var is_dismissed = false
+
+  if not @is_dismissed {
+    <Dialog class="roomy" aria-label="Closing report" on.close={@is_dismissed = true}>
+      <h2>"{console.day.crowd.label}: the lines were clear at {time_text(console.day.now)}"</h2>
+      <Scorecard/>
+      <h3>"Open again tomorrow"</h3>
+      <CrowdPicker/>
+      <footer>
+        <button class="primary" autofocus on.click={@is_dismissed = true}>
+          "Look back over the day"
+        </button>
+      </footer>
+    </Dialog>
+  }
+}
+
+view CrowdPicker(on.start) {
+  <p class="hint">
+    "The gates open at {time_text(0)} with your settings as they are. Each day always brings the same guests, so you can see what a change does."
+  </p>
+  <div class="crowds">
+    for crowd in Crowd.all {
+      <button
+        class="plain crowd"
+        aria-label={crowd.label}
+        on.click={
+          console.start_day(crowd)
+          on.start()
+        }
+      >
+        <b>{crowd.label}</b><span class="hint">{outlook_text(crowd)}</span>
+      </button>
+    }
+  </div>
+}
