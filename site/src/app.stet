@@ -2,11 +2,10 @@ import widgets/tooltips
 import ./console
 import ./views/breakdown { BreakdownPanel }
 import ./views/desk { MergePanel, SignPanel }
-import ./views/hours { Hours }
 import ./views/kiosk { Kiosk }
 import ./views/new_day { ClosingReport }
 import ./views/plaza { Plaza }
-import ./views/scorecard { Scorecard }
+import ./views/records { Records }
 import ./views/seat_chart { SeatChart }
 import ./views/sign_chart { SignChart }
 import ./views/skyline { Skyline }
@@ -29,11 +28,7 @@ view Page() {
       <div class="figures">
         <SeatChart/>
         <SignChart/>
-        <section class="panel full-width">
-          <h2>"What guests have endured"</h2>
-          <Scorecard/>
-          <Hours/>
-        </section>
+        <Records class="full-width"/>
       </div>
     </main>
     if console.day.is_over() { <ClosingReport/> }

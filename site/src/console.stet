@@ -1,4 +1,5 @@
 // The day that's being played, the manager's settings, and the clock that moves them along.
+import ./logbook
 import ./rules/crowd { Crowd }
 import ./rules/day { Day, Fault }
 import ./rules/party { Party, PartySize }
@@ -56,7 +57,11 @@ pub fn toggle_pause() { @is_paused = not @is_paused }
 pub fn set_speed(chosen: Speed) { @speed = chosen }
 
 pub fn advance(minutes: Int) {
-  for _ in 0..minutes { @day.advance(@settings) }
+  for _ in 0..minutes {
+    if @day.is_over() { return }
+    @day.advance(@settings)
+    if @day.is_over() { logbook.record(@day, @settings) }
+  }
 }
 
 pub fn run_to_close() {

@@ -1,0 +1,41 @@
+// The logbook's days, side by side.
+import extra/data_table { column }
+import ../logbook
+import ./desk { merge_label }
+import ./scorecard { minutes_text, percent_text }
+
+const columns = [
+  column("number", "Day"),
+  column("crowd", "Crowd"),
+  column("share", "Merge at closing"),
+  column("stopped", "Stopped"),
+  column("riders", "Riders"),
+  column("walk_up", "Walk-up wait"),
+  column("returning", "Return wait"),
+  column("fair", "Sign fair"),
+]
+
+pub view PastDays() {
+  live table =
+    data_table.table(logbook.days, day => "{day.number}", columns, default_sort: "-number")
+
+  <data_table.Table
+    table={@table}
+    label="Past days"
+    empty="Play a day to its close, and it will be listed here."
+    cards={false}
+  >
+    view cell(day, field) {
+      match field {
+        "crowd" => "{day.crowd.label}"
+        "share" => "{day.share} seats · {merge_label(day.merge)}"
+        "stopped" => "{day.stopped} min"
+        "riders" => "{day.riders.with_commas()}"
+        "walk_up" => "{minutes_text(day.walk_up)}"
+        "returning" => "{minutes_text(day.returning)}"
+        "fair" => "{percent_text(day.fair)}"
+        else => "{@table.cell_text(day, field)}"
+      }
+    }
+  </data_table.Table>
+}

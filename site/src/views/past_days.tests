@@ -1,0 +1,61 @@
+import test_tabs { BrowserTab, css, wait }
+import ../helpers { guests_of, later, mean, open_paused, play_a_breakdown, skip }
+import ../rules/settings { Settings }
+
+with test_tabs
+
+fn finish(tab: BrowserTab) {
+  tab.click("Run to close")
+  tab.click("Look back over the day")
+}
+
+test "a finished day is listed with its figures, even after a reload" {
+  tab = open_paused()
+  day = later(play_a_breakdown(tab), 600, settings: Settings { merge: :take_turns })
+  tab.click("Take turns")
+  finish(tab)
+  tab.reload()
+  tab.click("Past days")
+  guests = guests_of(day)
+  walk_ups = guests.filter(guest => guest.entry == :walk_up)
+  returns = guests.filter(guest => guest.entry is :return_time | :all_day)
+  expect tab.texts(css("tbody td")) == [
+    "1",
+    "Summer Saturday",
+    "8 seats · Take turns",
+    "25 min",
+    guests.size.with_commas(),
+    "{mean(walk_ups, guest => guest.waited)} min",
+    "{mean(returns, guest => guest.waited)} min",
+    "{mean(walk_ups, guest => if guest.told - guest.waited is 0..=10 { 100 } else { 0 })}%",
+  ]
+}
+
+test "a day that the clock plays out is listed once" {
+  tab = open_paused()
+  tab.click("Past days")
+  expect tab.is_visible("Play a day to its close, and it will be listed here.")
+  skip(tab, 495)
+  tab.set_frame_rate(4)
+  tab.click("12×")
+  tab.click("Play")
+  wait(3s)
+  tab.click("Look back over the day")
+  expect tab.texts(css("tbody td:first-child")) == ["1"]
+}
+
+test "two tabs add to the same list, and the newest day is on top" {
+  (first, second) = (open_paused(), open_paused())
+  finish(first)
+  finish(second)
+  first.click("Past days")
+  expect first.texts(css("tbody td:first-child")) == ["2", "1"]
+}
+
+test "saved text that can't be read doesn't stop a day from being listed" {
+  tab = open_paused()
+  tab.store(:local, "past-days", "[oops")
+  finish(tab)
+  tab.click("Past days")
+  expect tab.texts(css("tbody td:first-child")) == ["1"]
+}
