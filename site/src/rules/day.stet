@@ -195,6 +195,9 @@ fn Day.dispatch(edit self, settings: Settings) {
   train = @lines.load(settings.share, settings.merge)
   if train.visits().last_where(visit => visit.entry == :walk_up) is some(visit) {
     @last_walk_up_wait = @now - visit.joined_at
+  } else {
+    // The line is empty. If a long wait stayed on the sign, nobody would join it again.
+    @last_walk_up_wait = 0
   }
 
   @departures.push(Departure { time: @now, train })

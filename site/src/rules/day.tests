@@ -60,6 +60,17 @@ test "a sign that repeats the last rider's wait doesn't see a breakdown" {
   expect day.posted_wait(usual) >= looking_ahead + 50
 }
 
+test "a sign that has frightened everyone off comes down once the line is empty" {
+  settings = Settings { method: :last_rider }
+  var day = busy_day_at(60)
+  day.stop(:lift)
+  day.extend_stop(60)
+  while not day.lines.walk_up.is_empty() { day.advance(settings) }
+  expect day.is_open() and day.posted_wait(settings) > 95
+  day.advance(settings)
+  expect day.posted_wait(settings) == 5
+}
+
 test "closed lines take nobody new" {
   var day = Day(:busy)
   run(edit day, 40, settings: Settings { has_single_line: false, is_issuing: false })
