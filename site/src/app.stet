@@ -2,6 +2,7 @@ import widgets/tooltips
 import ./console
 import ./views/breakdown { BreakdownPanel }
 import ./views/desk { MergePanel, SignPanel }
+import ./views/guide
 import ./views/kiosk { Kiosk }
 import ./views/new_day { ClosingReport }
 import ./views/plaza { Plaza }
@@ -12,7 +13,7 @@ import ./views/skyline { Skyline }
 import ./views/top_bar { TopBar }
 
 view Page() {
-  <div class="console dark">
+  <div class="console dark" on.keydown={guide.press(event)}>
     <TopBar/>
     <main>
       <section class="ride" aria-label="The ride">

@@ -13,16 +13,20 @@ pub table Speed | label: Str | minutes_a_second: F64 {
   fast          | "12×"      | 12.0
 }
 
+// The day waits while one of these is open.
+pub type OpenDialog = guide | new_day
+
 // A visitor takes over partway through the morning, so that there's something to see at once.
 const takeover_time = 120
 
 pub var day = morning()
 pub var settings = Settings {}
 pub var speed = Speed.slow
+pub var dialog: OpenDialog? = none
 var is_paused = false
 var your_party: Party? = none
 
-pub live is_playing = not @is_paused and not @day.is_over()
+pub live is_playing = not @is_paused and @dialog is none and not @day.is_over()
 pub live posted_wait = @day.posted_wait(@settings)
 pub live waits = report.waits_of(@day.departures)
 pub live tallies = report.tally_lines(@waits)
@@ -38,6 +42,7 @@ pub fn start_day(crowd: Crowd) {
   @day = Day(crowd)
   @your_party = none
   @is_paused = false
+  @dialog = none
 }
 
 pub fn choose(chosen: Settings) { @settings = chosen }
@@ -51,6 +56,8 @@ pub fn restart() { @day.restart() }
 pub fn send_to_line(size: PartySize) { @your_party = @day.send_to_line(size, @settings) }
 
 pub fn send_for_slot(size: PartySize) { @your_party = @day.send_for_slot(size, @settings) }
+
+pub fn show_dialog(shown: OpenDialog?) { @dialog = shown }
 
 pub fn toggle_pause() { @is_paused = not @is_paused }
 

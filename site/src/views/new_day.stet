@@ -12,15 +12,13 @@ table outlook_text(crowd: Crowd) -> Str {
 }
 
 pub view NewDayButton() {
-  var is_choosing = false
-
-  <button on.click={@is_choosing = true}>"New day"</button>
-  if @is_choosing {
-    <Dialog class="roomy" aria-label="Start a new day" on.close={@is_choosing = false}>
+  <button on.click={console.show_dialog(:new_day)}>"New day"</button>
+  if console.dialog == :new_day {
+    <Dialog class="roomy" aria-label="Start a new day" on.close={console.show_dialog(none)}>
       <h2>"Start a new day"</h2>
-      <CrowdPicker on.start={@is_choosing = false}/>
+      <CrowdPicker/>
       <footer>
-        <button autofocus on.click={@is_choosing = false}>"Stay with this day"</button>
+        <button autofocus on.click={console.show_dialog(none)}>"Stay with this day"</button>
       </footer>
     </Dialog>
   }
@@ -44,20 +42,13 @@ pub view ClosingReport() {
   }
 }
 
-view CrowdPicker(on.start) {
+view CrowdPicker() {
   <p class="hint">
     "The gates open at {time_text(0)} with your settings as they are. Each day always brings the same guests, so you can see what a change does."
   </p>
   <div class="crowds">
     for crowd in Crowd.all {
-      <button
-        class="plain crowd"
-        aria-label={crowd.label}
-        on.click={
-          console.start_day(crowd)
-          on.start()
-        }
-      >
+      <button class="plain crowd" aria-label={crowd.label} on.click={console.start_day(crowd)}>
         <b>{crowd.label}</b><span class="hint">{outlook_text(crowd)}</span>
       </button>
     }

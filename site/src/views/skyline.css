@@ -35,6 +35,16 @@ text { fill: white; font-size: 12px; font-weight: 800; letter-spacing: 0.16em; t
   font-variant-numeric: tabular-nums;
 }
 
+.nudge {
+  position: absolute;
+  top: 12px;
+  right: 12px;
+  margin: 0;
+  padding: 6px 14px;
+  border-radius: 20px;
+  background: #0c1220d9;
+}
+
 @media (prefers-reduced-motion: reduce) {
   .train { stroke-dashoffset: -180 }
 }

@@ -2,6 +2,7 @@
 import icons { Icon }
 import ../console { Speed }
 import ../rules/clock { time_text }
+import ./guide { GuideButton }
 import ./new_day { NewDayButton }
 
 pub view TopBar() {
@@ -37,6 +38,7 @@ pub view TopBar() {
         "Run to close"
       </button>
       <NewDayButton/>
+      <GuideButton/>
     </div>
   </header>
 }
