@@ -27,6 +27,7 @@
   --card: var(--panel);
   --popover: var(--panel);
   --muted: #222d47;
+  --secondary: #2b3858;
   --accent: var(--muted);
   --border: var(--edge);
   --muted-foreground: var(--faint);
@@ -37,7 +38,7 @@
 .entry-all_day { --tint: var(--all-day) }
 .entry-single { --tint: var(--single) }
 
-.segmented { background: var(--muted) }
+.segmented { --background: var(--page); background: var(--muted) }
 
 .panel {
   display: flex;
@@ -52,6 +53,7 @@
 
 .panel h2 { margin: 0; font-size: 15px }
 .panel p { margin: 0 }
+.panel :is(th, td) { background: var(--panel) }
 .hint { color: var(--faint); font-size: 12.5px; line-height: 1.4 }
 
 .legend {
@@ -66,6 +68,8 @@
 
 .legend li { display: flex; align-items: center; gap: 5px; margin: 0 }
 .legend li::before { content: ""; width: 10px; height: 10px; border-radius: 3px; background: var(--tint) }
+
+.legend .stopped { --tint: #5a2f3c }
 
 .hover-band { fill: transparent }
 g:hover > .hover-band { fill: #ffffff30 }

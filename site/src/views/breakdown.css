@@ -26,4 +26,6 @@ header { display: flex; align-items: center; justify-content: space-between }
 
 .repair { display: grid; grid-template-columns: 3fr 2fr; gap: 8px }
 .backlog { display: grid; align-content: center; gap: 5px; min-height: 36px; font-variant-numeric: tabular-nums }
-progress { --primary: var(--all-day); width: 100%; accent-color: var(--all-day) }
+progress { width: 100% }
+progress::-webkit-progress-value { background: var(--all-day) }
+progress::-moz-progress-bar { background: var(--all-day) }

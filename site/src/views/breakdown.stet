@@ -64,7 +64,7 @@ view Backlog() {
 
   <div class="backlog">
     if @missed == 0 {
-      <p class="hint">"No backlog. A slot that a breakdown runs into stays valid all day."</p>
+      <p class="hint">"No slots missed. One that a breakdown runs into stays valid all day."</p>
     } else {
       <p>"Backlog: {@ridden.with_commas()} of {@missed.with_commas()} guests have ridden"</p>
       <progress aria-label="Backlog worked off" max={@missed} value={@ridden}></progress>

@@ -2,7 +2,7 @@
   display: grid;
   grid-template: minmax(164px, 1fr) auto / 22px minmax(0, 1fr);
   flex: 1;
-  gap: 4px 6px;
+  gap: 7px 6px;
   color: var(--faint);
   font-size: 11px;
 }

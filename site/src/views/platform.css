@@ -1,6 +1,6 @@
 figure { justify-self: center; width: 100%; max-width: 230px; margin: 0 }
 svg { display: block; width: 100% }
-figcaption { margin-top: 4px; text-align: center; font-variant-numeric: tabular-nums }
+figcaption { margin-top: 4px; text-align: center; text-wrap: balance; font-variant-numeric: tabular-nums }
 
 .held svg { opacity: 0.35 }
 .rails { stroke: var(--edge); stroke-width: 5 }

@@ -35,5 +35,7 @@
 }
 
 @media (max-width: 700px) {
-  .plaza { grid-template-columns: minmax(0, 1fr); padding: 12px }
+  .plaza { grid-template-columns: minmax(0, 190fr) minmax(0, 330fr); gap: 12px 6px; padding: 12px }
+  #walk-up { grid-column: 1 / -1 }
+  .board { padding-inline: 10px }
 }

@@ -13,7 +13,10 @@ pub view Records(...section) {
   var sheet = Sheet.hours
 
   <section class="panel" ...>
-    <h2>"What guests have endured"</h2>
+    <hgroup>
+      <h2>"What guests have endured"</h2>
+      <p class="hint">"A guest's wait is counted once they've boarded."</p>
+    </hgroup>
     <Scorecard/>
     <tabs.Tabs
       id="records"

@@ -45,7 +45,8 @@ pub view SeatChart() {
       <li class="entry-return_time">"Return time"</li>
       <li class="entry-all_day">"Backlog"</li>
       <li class="entry-single">"Single rider"</li>
-      <li class="free-seats">"Free to promise"</li>
+      <li class="free-seats">"Free"</li>
+      <li class="stopped">"Stopped"</li>
     </ul>
   </section>
 }

@@ -34,9 +34,7 @@ pub view Skyline() {
     if console.day.is_stopped() and console.day.stops.last() is some(stop) {
       <p class="notice">"{stop.fault.label} · {stop.until - console.day.now} min to go"</p>
     } else if console.day.stops.is_empty() and console.day.is_open() {
-      <p class="nudge wide-only">
-        "You're the manager. Press a red button, and see how the day recovers →"
-      </p>
+      <p class="nudge wide-only">"Press a red button, and watch the day recover →"</p>
     }
   </div>
 }

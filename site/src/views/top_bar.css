@@ -22,4 +22,8 @@ h1 { font-size: 20px; line-height: 1.15 }
 @media (max-width: 700px) {
   header { position: static; column-gap: 8px }
   .clock { font-size: 22px }
+  .transport { width: 100% }
+  .transport > * { flex: auto }
+  .ghost { background: var(--muted) }
+  .segmented button { flex: 1 }
 }

@@ -1,0 +1,20 @@
+import test_tabs { css }
+import ./helpers { open_paused }
+
+with test_tabs
+
+test "the page fits a phone, a tablet and a laptop" {
+  set_time_limit(120s)
+  tab = open_paused()
+  for width in [340, 760, 1100] {
+    tab.resize(width, 800)
+    expect not tab.overflows_horizontally(css("html"))
+  }
+}
+
+test "nothing that's pressed at random breaks the page" {
+  set_time_limit(120s)
+  tab = open_paused()
+  tab.set_frame_rate(2)
+  tab.run_random_steps(60)
+}
