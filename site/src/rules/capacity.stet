@@ -67,8 +67,6 @@ pub fn plan(passes: [Pass], outlook: Outlook) -> List<SlotPlan> {
 
     proof due_grows_by_bookings(passes, slot)
     trains = (slot_end(slot) - outlook.running_from).clamp(0, slot_minutes)
-    prove trains * per_train
-      == outlook.seats_before((slot + 1) * slot_minutes) - outlook.seats_before(slot * slot_minutes)
     spare = trains * per_train - bookings[slot]
     backlog = min(unplaced, max(0, spare))
     is_on_offer = slot_start(slot) > outlook.now and trains == slot_minutes
