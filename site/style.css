@@ -26,8 +26,8 @@
   --background: var(--page);
   --card: var(--panel);
   --popover: var(--panel);
-  --muted: #222d47;
-  --secondary: #2b3858;
+  --muted: light-dark(#e4e9f4, #222d47);
+  --secondary: light-dark(#dae1f0, #2b3858);
   --accent: var(--muted);
   --border: var(--edge);
   --muted-foreground: var(--faint);
