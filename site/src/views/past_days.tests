@@ -1,3 +1,4 @@
+import json
 import test_tabs { BrowserTab, css, wait }
 import ../helpers { guests_of, later, mean, open_paused, play_a_breakdown, skip }
 import ../rules/settings { Settings }
@@ -50,6 +51,26 @@ test "two tabs add to the same list, and the newest day is on top" {
   finish(second)
   first.click("Past days")
   expect first.texts(css("tbody td:first-child")) == ["2", "1"]
+}
+
+test "the thirteenth day pushes out the first" {
+  tab = open_paused()
+  twelve = List.filled_by(12, index => logbook.PastDay {
+    number: index + 1,
+    crowd: :quiet,
+    share: 8,
+    merge: :take_turns,
+    stopped: 0,
+    riders: 9,
+    walk_up: none,
+    returning: none,
+    fair: none,
+  })
+
+  tab.store(:local, "past-days", json.encode(twelve))
+  finish(tab)
+  tab.click("Past days")
+  expect tab.texts(css("tbody td:first-child")) == List.filled_by(12, index => "{13 - index}")
 }
 
 test "saved text that can't be read doesn't stop a day from being listed" {

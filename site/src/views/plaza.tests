@@ -1,6 +1,7 @@
 import test_tabs { css }
 import ../helpers { later, noon, open_paused, skip }
 import ../rules/party { headcount }
+import ../rules/settings { Settings }
 
 with test_tabs
 
@@ -12,6 +13,18 @@ test "each line draws and counts every guest who's in it" {
   expect tab.texts(css(".headcount")) == counts.map(count => "{count} guests")
   expect tab.count(css("#walk-up .guest")) == counts[0]
   expect tab.count(css("#returns .guest")) == counts[1] + counts[2]
+}
+
+test "a line that outgrows its lanes says how many guests aren't drawn" {
+  tab = open_paused()
+  tab.click("Last rider's wait")
+  tab.click("Lift motor, 50 min")
+  skip(tab, 45)
+  var day = noon()
+  day.stop(:lift)
+  total = headcount(later(day, 45, settings: Settings { method: :last_rider }).lines.walk_up)
+  unseen = total - tab.count(css("#walk-up .guest"))
+  expect tab.is_visible("{total.with_commas()} guests, {unseen} of them out on the midway")
 }
 
 test "the boards show what the next guests are told and given" {

@@ -20,6 +20,7 @@ test "a bar is the average wait of the walk-up guests who joined in its five min
   expect tab.attribute(css("g.cohort:nth-of-type(13)"), "data-tip")
     == "Joined from 11:00: told {(told / guests).to_fixed(0)} min, waited {average}"
   expect tab.attribute(css("path.posted"), "d") == step_line(noon().signs)
+  expect tab.texts(css("#sign .y-axis span")) == ["60", "40", "20", "0"]
 }
 
 test "guests who are caught by a breakdown show as misled before they've ridden" {
