@@ -71,6 +71,18 @@ test "a sign that has frightened everyone off comes down once the line is empty"
   expect day.posted_wait(settings) == 5
 }
 
+test "each guest who came has a pass, is in a line, has ridden or walked away" {
+  // No pass can lapse in the first half hour, and it takes a padded sign to put anyone off so
+  // early.
+  var day = Day(:packed), came = 0
+  run(edit day, 30, settings: Settings { padding: 20 })
+  for now in 0..30 { came += day.crowd.arrivals(now).sum(arrival => arrival.size) }
+  holding = day.book.passes.sum(pass => pass.party.size)
+  in_line = headcount(day.lines.walk_up + day.lines.returning + day.lines.singles)
+  ridden = day.departures.sum(departure => departure.train.riders())
+  expect day.turned_away > 0 and came == holding + in_line + ridden + day.turned_away
+}
+
 test "closed lines take nobody new" {
   var day = Day(:busy)
   run(edit day, 40, settings: Settings { has_single_line: false, is_issuing: false })

@@ -1,4 +1,4 @@
-import test_tabs { BrowserTab, css }
+import test_tabs { BrowserTab, css, wait }
 import ../helpers { open_paused, skip }
 
 with test_tabs
@@ -16,6 +16,18 @@ test "a party in the walk-up line is ringed, and is told how its wait compared w
   minutes = ticket(tab)[1].strip_prefix("Rode at 12:")?.to_int() else panic("it has ridden")
   expect ticket(tab)[2].starts_with("You waited {minutes} min, and sat in rows ")
   expect tab.is_enabled("Stand in line")
+}
+
+test "the first party of the day gets the front rows" {
+  tab = open_paused()
+  tab.click("New day")
+  tab.click("Quiet Tuesday")
+  tab.click("Party of 5")
+  tab.click("Stand in line")
+  wait(1500ms)
+  expect ticket(tab)[1..]
+    == ["Rode at 10:00", "You waited 0 min, and sat in rows 1 and 2. The sign said 5 min."]
+  expect tab.count(css(".yours .rider")) == 5
 }
 
 test "a party gets the slot that its button named, and rides on it" {

@@ -27,6 +27,10 @@ test "the totals match a count of the guests, one by one" with test_tabs {
     == ["On average, walk-up guests were told {told} min and waited {waited} min."]
   early = mean(walk_ups, guest => if guest.waited + 10 < guest.told { 100 } else { 0 })
   late = mean(walk_ups, guest => if guest.waited > guest.told { 100 } else { 0 })
+  for (tone, percent) in [("shorter", early), ("fair", 100 - early - late), ("longer", late)] {
+    expect tab.attribute(css(".shares .{tone}"), "style") == "width: {percent}%;"
+  }
+
   expect tab.texts(css(".honesty li")) == [
     "{early}% boarded over 10 min early",
     "{100 - early - late}% found the sign fair",

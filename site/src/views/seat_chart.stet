@@ -31,9 +31,7 @@ pub view SeatChart() {
   <section class="panel" id="seats">
     <hgroup>
       <h2>"Where the seats go"</h2>
-      <p class="hint">
-        "Seats in each 15-minute slot. Solid ones have left, and dim ones are the plan."
-      </p>
+      <p class="hint">"By 15-minute slot. Solid seats have left, and dim ones are planned."</p>
     </hgroup>
     <DayChart label="Seats in each slot of the day" top={slot_seats}>
       for slot in 0..slot_count {
