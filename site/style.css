@@ -27,7 +27,7 @@
   --card: var(--panel);
   --popover: var(--panel);
   --muted: light-dark(#e4e9f4, #222d47);
-  --secondary: light-dark(#e9edf6, #2b3858);
+  --secondary: var(--muted);
   --accent: var(--muted);
   --border: var(--edge);
   --muted-foreground: var(--faint);
