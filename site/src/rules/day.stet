@@ -75,8 +75,13 @@ pub fn Day.outlook(self, settings: Settings) -> Outlook {
 
 pub fn Day.posted_wait(self, settings: Settings) -> Int {
   estimate = match settings.method {
-    :forecast =>
-      sign.forecast(headcount(@lines.walk_up), @book.passes, @outlook(settings), settings.merge)
+    :forecast => sign.forecast(
+      headcount(@lines.walk_up),
+      @book.passes,
+      @outlook(settings),
+      settings.merge,
+      is_issuing: settings.is_issuing,
+    )
     :last_rider => @last_walk_up_wait
   }
 

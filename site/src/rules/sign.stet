@@ -25,8 +25,14 @@ pub fn posted_wait(estimate: Size, padding: Size) -> Int {
 }
 
 // Plays the coming trains forward, to find how long a party with `ahead` guests in front of it
-// would wait.
-pub fn forecast(ahead: Int, passes: [Pass], outlook: Outlook, merge: Merge) -> Size {
+// would wait. While return times are being handed out, it expects the free ones to be taken.
+pub fn forecast(
+  ahead: Int,
+  passes: [Pass],
+  outlook: Outlook,
+  merge: Merge,
+  is_issuing: Bool = false,
+) -> Size {
   bookings = capacity.plan(passes, outlook)
 
   // A pass whose slot will be over before the ride reopens is about to become an all-day one.
@@ -39,8 +45,9 @@ pub fn forecast(ahead: Int, passes: [Pass], outlook: Outlook, merge: Merge) -> S
   loop {
     if bookings.get(time / slot_minutes) is some(slot) {
       start = time - time % slot_minutes
+      still_to_book = if is_issuing { min(slot.free, bookable_before(start, outlook)) } else { 0 }
       returning += portion(
-        slot.booked,
+        slot.booked + still_to_book,
         max(start, outlook.running_from),
         start + slot_minutes,
         time,
@@ -62,18 +69,24 @@ pub fn forecast(ahead: Int, passes: [Pass], outlook: Outlook, merge: Merge) -> S
   }
 }
 
+// Return times go about as fast as the trains can carry them, and a slot is sold until it begins.
+fn bookable_before(start: Int, outlook: Outlook) -> Int {
+  max(0, start - outlook.now) * (planned_seats - outlook.share)
+}
+
 // How many of `guests` come in the minute `time`, if they come evenly between two times.
 fn portion(guests: Int, from: Int, until: Int, time: Int) -> Int {
   if not (from <= time < until) { return 0 }
   guests * (time + 1 - from) / (until - from) - guests * (time - from) / (until - from)
 }
 
-// About the most that the return line can take of one train.
+// About the most that the return line can take of one train. Taking turns, it has both its front
+// party and the first turn.
 fn return_seats(merge: Merge, share: Int, has_waited_longer: Bool) -> Int {
   unreserved = planned_seats - share
   match merge {
     :returns_first => unreserved
-    :take_turns => (unreserved + typical_party) / 2
+    :take_turns => typical_party + unreserved / 2
     :longest_wait => if has_waited_longer { unreserved } else { typical_party }
   }
 }

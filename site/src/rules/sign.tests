@@ -1,4 +1,8 @@
+import ./crowd { Crowd }
+import ./day { Day }
 import ./party { Party }
+import ./report { Tally, Wait }
+import ./settings { Settings }
 
 const running = Outlook { now: 0, running_from: 0, share: 8, in_return_line: 0 }
 
@@ -31,6 +35,74 @@ test "missed slots lengthen the wait, even before they've been missed" {
 
 test "the merge decides how much a long return line matters" {
   crowded = Outlook { ..running, in_return_line: 500 }
-  expect Merge.all.map(merge => forecast(135, [], crowded, merge)) == [15, 10, 15]
+
+  // Taking turns, the return line gets 8 seats a train, which leaves 11.
+  expect Merge.all.map(merge => forecast(135, [], crowded, merge)) == [15, 12, 15]
   expect forecast(135, fives(30, 0), running, :longest_wait) == 8
+}
+
+test "return times that are still on offer lengthen the wait too" {
+  // The first 15 trains take 285 guests. The next slot will sell out, so the other 90 get 9 a
+  // train.
+  expect forecast(375, [], running, :returns_first, is_issuing: true) == 25
+  expect forecast(375, fives(20, 1), running, :returns_first, is_issuing: true) == 25
+  expect forecast(375, [], running, :returns_first, is_issuing: false) == 19
+
+  // A slot that begins in 3 minutes sells only 30 seats. So 3 trains take 57, and the rest 17 each.
+  soon = Outlook { ..running, now: 12, running_from: 12 }
+  expect forecast(57 + 170, [], soon, :returns_first, is_issuing: true) == 13
+}
+
+// Plays a whole day, and returns the walk-up guests' waits. No sign can foresee a breakdown, so
+// those who joined the line before one are left out.
+fn walk_up_waits(crowd: Crowd, settings: Settings, breaks_at: Int? = none) -> List<Wait> {
+  var day = Day(crowd)
+  while not day.is_over() {
+    if breaks_at == day.now { day.stop(:lift) }
+    day.advance(settings)
+  }
+
+  report.waits_of(day.departures)
+    .filter(wait => wait.entry == :walk_up and wait.joined_at >= (breaks_at else 0))
+}
+
+fn tally_of(waits: [Wait]) -> Tally { report.tally(waits) else panic("someone stood in line") }
+
+fn worst_overrun(waits: [Wait]) -> Int {
+  waits.map(wait => wait.minutes - wait.posted).max() else panic("someone stood in line")
+}
+
+test "a low minimum or taking turns doesn't make the sign too hopeful" {
+  // Under these, 79% and 70% once waited longer than they were told.
+  settings = each(Settings { share: 4 }, Settings { share: 8, merge: :take_turns })
+  expect tally_of(walk_up_waits(:busy, settings)).longer <= 5
+}
+
+// README.md gives the limits in these three tests.
+test "with no stop, nobody waits more than five minutes longer than the forecast" {
+  set_time_limit(120s)
+  settings = Settings { share: each(4..=14), merge: each(Merge.all) }
+  waits = walk_up_waits(each(Crowd.all), settings)
+  tally = tally_of(waits)
+  expect worst_overrun(waits) <= 5 and tally.longer <= 40
+  expect 0 <= tally.posted - tally.waited <= if settings.share < 8 { 10 } else { 6 }
+}
+
+test "the forecast follows the waits through a breakdown and its backlog" {
+  set_time_limit(120s)
+  (breaks_at, overrun) = each((120, 6), (307, 15), (500, 11))
+  settings = Settings { share: each(4..=14), merge: each(Merge.all) }
+  waits = walk_up_waits(each(Crowd.all), settings, breaks_at: breaks_at)
+  tally = tally_of(waits)
+  expect worst_overrun(waits) <= overrun and 0 <= tally.posted - tally.waited <= 11
+}
+
+test "with return times paused, the forecast expects nobody back" {
+  waits = walk_up_waits(each(Crowd.all), Settings { share: each(4, 14), is_issuing: false })
+  tally = tally_of(waits)
+  expect 0 <= tally.posted - tally.waited <= 3
+
+  // The whole rush at opening reads one sign, which was set for an empty line.
+  expect worst_overrun(waits) <= 12
+  expect worst_overrun(waits.filter(wait => wait.joined_at > 0)) <= 5
 }
