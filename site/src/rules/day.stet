@@ -37,6 +37,13 @@ pub type Day {
   last_walk_up_wait: Size = 0,
   parties_seen: Int = 0,
 }
+  // Only the latest stop can still be under way.
+  claim every at in 0..@stops.size - 1 { @stops[at].until <= @now }
+  // Between minutes, nothing that the manager does takes away a pass, a place in a line or a ride.
+  // These cover any method that's added later, and each exception says just what it adds.
+  claim every pub method except [advance] { @now == old @now and @departures == old @departures }
+  claim every pub method except [advance, send_for_slot] { @book == old @book }
+  claim every pub method except [advance, send_to_line] { @lines == old @lines }
 
 pub fn Day.new(crowd: Crowd) -> Day { Day { crowd } }
 
@@ -49,16 +56,26 @@ pub fn Day.reopens_at(self) -> Size { @stops.last()?.until else 0 }
 pub fn Day.is_stopped(self) -> Bool { @now < @reopens_at() }
 
 pub fn Day.stop(edit self, fault: Fault) {
+  claim if old (@is_stopped() or @is_over()) {
+    @stops == old @stops
+  } else {
+    @is_stopped() and @reopens_at() == @now + fault.repair_minutes
+  }
+
   if @is_stopped() or @is_over() { return }
   @stops.push(Stop { fault, from: @now, until: @now + fault.repair_minutes })
 }
 
 pub fn Day.extend_stop(edit self, minutes: Size) {
+  claim @reopens_at() == old @reopens_at() + if old @is_stopped() { minutes } else { 0 }
+
   if @is_stopped() and edit @stops.last() is some(stop) { stop.until += minutes }
 }
 
 // A stop that's called off in the minute that it began has held no train, so it's forgotten.
 pub fn Day.restart(edit self) {
+  claim not @is_stopped()
+
   if not @is_stopped() { return }
   stop = @stops.pop() else panic("a stopped ride has a stop")
   if stop.from < @now { @stops.push(Stop { ..stop, until: @now }) }
@@ -142,6 +159,15 @@ fn Day.receive(edit self, arrival: Arrival, posted: Int, settings: Settings) {
 
 // Puts a party of the visitor's own in the walk-up line, unless that has closed.
 pub fn Day.send_to_line(edit self, size: PartySize, settings: Settings) -> Party? {
+  claim (result is not none) == old @is_open()
+  claim @lines.returning == old @lines.returning and @lines.singles == old @lines.singles
+  claim if result is some(party) {
+    visit = Visit { party, entry: :walk_up, joined_at: @now, posted: old @posted_wait(settings) }
+    party.size == size and @lines.walk_up == old @lines.walk_up + [visit]
+  } else {
+    @lines.walk_up == old @lines.walk_up
+  }
+
   if not @is_open() { return none }
   party = @new_party(size, is_yours: true)
   posted = @posted_wait(settings)
@@ -151,6 +177,15 @@ pub fn Day.send_to_line(edit self, size: PartySize, settings: Settings) -> Party
 
 // Gives a party of the visitor's own the next return time, if there's one to be had.
 pub fn Day.send_for_slot(edit self, size: PartySize, settings: Settings) -> Party? {
+  // The party gets the very slot that it was offered, and every other pass stays as it was.
+  claim if old @next_slot(size, settings) is some(slot) {
+    result is some(party)
+      and party.size == size
+      and @book.passes == old @book.passes + [Pass { party, slot }]
+  } else {
+    result is none and @book == old @book
+  }
+
   party = @new_party(size, is_yours: true)
   _ = try @offer_slot(party, closing, settings)
   party
