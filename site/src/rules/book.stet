@@ -2,7 +2,7 @@
 import ./capacity { Outlook, can_promise, plan }
 import ./clock { Slot, closing, slot_end, slot_start }
 import ./party { Party, PartySize }
-import ./pass { Pass }
+import ./pass { Pass, passes_of }
 
 // Only the functions here can add a pass, change one or take one away.
 pub type Book { pub readonly passes: List<Pass> }
@@ -35,6 +35,9 @@ pub fn Book.issue(edit self, party: Party, outlook: Outlook, latest: Int) -> Slo
 pub fn Book.admit(edit self, now: Int, has_come: pure fn(Pass) -> Bool) -> List<Pass> {
   claim is_permutation(result + @passes, old @passes)
   claim result == old @passes.filter(pass => pass.is_valid(now) and has_come(pass))
+  claim every id: Int {
+    passes_of(result, id) + passes_of(@passes, id) == passes_of(old @passes, id)
+  }
 
   admitted = @passes.filter(pass => pass.is_valid(now) and has_come(pass))
   @passes.retain(pass => not (pass.is_valid(now) and has_come(pass)))
@@ -60,6 +63,9 @@ pub fn Book.begin_minute(edit self, now: Int, is_stopped: Bool) {
       @passes.has(pass) or @passes.has(Pass { ..pass, is_all_day: true })
     }
   }
+
+  // Nor does anybody gain one.
+  claim every id: Int { passes_of(@passes, id) <= passes_of(old @passes, id) }
 
   if is_stopped { @passes = @passes.map(pass => rescued(pass, now)) }
   @passes.retain(pass => now < pass.expires_at())

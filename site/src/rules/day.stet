@@ -3,8 +3,8 @@ import ./book { Book }
 import ./capacity { Outlook, can_promise }
 import ./clock { Slot, closing, slot_end, slot_start }
 import ./crowd { Arrival, Crowd, has_come_back }
-import ./party { Entry, Party, PartySize, Visit, headcount }
-import ./pass { Pass }
+import ./party { Entry, Party, PartySize, Visit, headcount, visits_of }
+import ./pass { Pass, passes_of }
 import ./settings { Settings }
 import ./sign
 import ./station { Lines }
@@ -37,6 +37,10 @@ pub type Day {
   last_walk_up_wait: Size = 0,
   parties_seen: Int = 0,
 }
+  // All day long, a party is in one place at most: with a pass, in a line, or on one train.
+  claim every id: Int {
+    @places_of(id) <= if id <= @parties_seen { 1 } else { 0 }
+  }
   // Only the latest stop can still be under way.
   claim every at in 0..@stops.size - 1 { @stops[at].until <= @now }
   // Between minutes, nothing that the manager does takes away a pass, a place in a line or a ride.
@@ -45,11 +49,21 @@ pub type Day {
   claim every pub method except [advance, send_for_slot] { @book == old @book }
   claim every pub method except [advance, send_to_line] { @lines == old @lines }
 
+spec fn Day.places_of(self, id: Int) -> Int {
+  passes_of(@book.passes, id)
+    + visits_of(@lines.everyone(), id)
+    + @departures.sum(departure => departure.train.seatings_of(id))
+}
+
 pub fn Day.new(crowd: Crowd) -> Day { Day { crowd } }
 
 pub fn Day.is_open(self) -> Bool { @now < closing }
 
-pub fn Day.is_over(self) -> Bool { not @is_open() and @lines.is_empty() }
+pub fn Day.is_over(self) -> Bool {
+  claim result == (@now >= closing and @lines.everyone().is_empty())
+
+  not @is_open() and @lines.is_empty()
+}
 
 pub fn Day.reopens_at(self) -> Size { @stops.last()?.until else 0 }
 
@@ -130,6 +144,19 @@ pub fn Day.advance(edit self, settings: Settings) {
     }
   }
 
+  // The only way out of a line is onto a train, and a ride that's been taken stays on record.
+  claim every visit in old @lines.everyone() { @is_serving(visit) }
+  claim if old (@is_over() or @is_stopped()) {
+    @departures == old @departures
+  } else {
+    @departures.last() is some(last)
+      and last.time == old @now
+      and @departures == old @departures + [last]
+  }
+
+  claim @now == old @now + if old @is_over() { 0 } else { 1 }
+  claim @stops == old @stops
+
   if @is_over() { return }
   posted = @posted_wait(settings)
   @signs.push(posted)
@@ -142,6 +169,7 @@ pub fn Day.advance(edit self, settings: Settings) {
 fn Day.receive(edit self, arrival: Arrival, posted: Int, settings: Settings) {
   claim every pass in old @book.passes { @book.passes.has(pass) }
   claim @lines.returning == old @lines.returning
+  claim every visit in old @lines.everyone() { @lines.everyone().has(visit) }
 
   party = @new_party(arrival.size)
   if party.size == 1 and settings.has_single_line and @lines.singles.size < single_line_limit {
@@ -197,6 +225,7 @@ fn Day.new_party(edit self, size: PartySize, is_yours: Bool = false) -> Party {
 }
 
 fn Day.offer_slot(edit self, party: Party, latest: Int, settings: Settings) -> Slot? {
+  proved require party.id <= @parties_seen and @places_of(party.id) == 0
   claim if result is some(slot) {
     can_promise(old @book.passes, old @outlook(settings), slot, party.size)
   }
@@ -217,6 +246,10 @@ fn Day.run_return_gate(edit self) {
   (now, reopens_at, is_stopped) = (@now, @reopens_at(), @is_stopped())
   @book.begin_minute(now, is_stopped)
   admitted = @book.admit(now, pass => has_come_back(pass, now, reopens_at))
+  prove every id: Int {
+    visits_of(admitted.map(pass => visit_for(pass, now)), id) == passes_of(admitted, id)
+  }
+
   @lines.returning.append(admitted.map(pass => visit_for(pass, now)))
 }
 
@@ -230,7 +263,7 @@ fn visit_for(pass: Pass, now: Int) -> Visit {
 
 fn Day.dispatch(edit self, settings: Settings) {
   claim @book == old @book
-  claim every visit in old @lines.returning { @is_serving(visit) }
+  claim every visit in old @lines.everyone() { @is_serving(visit) }
 
   train = @lines.load(settings.share, settings.merge)
   if train.visits().last_where(visit => visit.entry == :walk_up) is some(visit) {

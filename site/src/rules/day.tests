@@ -92,42 +92,118 @@ test "closed lines take nobody new" {
   )
 }
 
-type Move = wait(u8) | stop(Fault) | extend | restart | choose(Settings)
+type Move =
+  | wait(u8)
+  | stop(Fault)
+  | extend
+  | restart
+  | choose(Settings)
+  | stand(PartySize)
+  | take_slot(PartySize)
 
-// Runs a minute, and notes each party that's in a line or has had its slot broken into.
-fn run_watched(edit day: Day, settings: Settings, edit owed: Set<Int>) {
+// What someone who watched the ride all day would have noted. `owed` has each party that stood in
+// a line or had its slot broken into, and `guests` counts all who came.
+data Notes {
+  owed: Set<Party> = Set(),
+  slots: Map<Party, Slot> = Map(),
+  broken_slots: Set<Int> = Set(),
+  guests: Int = 0,
+}
+
+fn Notes.look_at(edit self, day: Day) {
+  for pass in day.book.passes {
+    expect @slots.get_or_insert(pass.party, pass.slot) == pass.slot
+  }
+
+  for visit in day.lines.walk_up { @owed.add(visit.party) }
+  for visit in day.lines.returning { @owed.add(visit.party) }
+  for visit in day.lines.singles { @owed.add(visit.party) }
+}
+
+fn run_watched(edit day: Day, settings: Settings, edit notes: Notes) {
+  notes.guests += day.crowd.arrivals(day.now).sum(arrival => arrival.size)
   if day.is_stopped() {
+    notes.broken_slots.add(day.now / 15)
     for pass in day.book.passes {
-      if pass.slot == day.now / 15 { owed.add(pass.party.id) }
+      if pass.slot == day.now / 15 { notes.owed.add(pass.party) }
     }
   }
 
   day.advance(settings)
-  if day.lines.walk_up.last() is some(visit) { owed.add(visit.party.id) }
+  notes.look_at(day)
 }
 
-fn expect_everyone_rides(crowd: Crowd, moves: [Move]) {
-  var day = Day(crowd), settings = usual, owed = Set<Int>()
+fn play_watched(crowd: Crowd, moves: [Move]) -> (Day, Notes) {
+  var day = Day(crowd), settings = usual, notes = Notes {}
   for move in moves {
     match move {
-      :wait(minutes) => for _ in 0..minutes { run_watched(edit day, settings, edit owed) }
+      :wait(minutes) => for _ in 0..minutes { run_watched(edit day, settings, edit notes) }
       :stop(fault) => day.stop(fault)
       :extend => day.extend_stop(15)
       :restart => day.restart()
       :choose(chosen) => settings = chosen
+      :stand(size) => if day.send_to_line(size, settings) is not none { notes.guests += size }
+      :take_slot(size) => if day.send_for_slot(size, settings) is not none { notes.guests += size }
     }
+
+    notes.look_at(day)
   }
 
-  while not day.is_over() { run_watched(edit day, settings, edit owed) }
-  riders =
-    day.departures.flat_map(departure => departure.train.visits()).map(visit => visit.party.id)
-  rode = Set.of(riders)
-  expect rode.size == riders.size
-  for id in owed { expect rode.has(id) }
+  while not day.is_over() { run_watched(edit day, settings, edit notes) }
+  (day, notes)
+}
+
+fn expect_everyone_rides(crowd: Crowd, moves: [Move]) {
+  (day, notes) = play_watched(crowd, moves)
+  riders = day.departures.flat_map(departure => departure.train.visits())
+  rode = Set.of(riders.map(visit => visit.party))
+  expect Set.of(riders.map(visit => visit.party.id)).size == riders.size
+  for party in notes.owed { expect rode.has(party) }
+
+  // Only a party that forgot its slot goes without, and then every guest is accounted for.
+  forgetful = notes.slots.keys().filter(party => not rode.has(party))
+  expect forgetful.all(party => party.id % 17 == 0 and not party.is_yours)
+  expect notes.guests == headcount(riders) + day.turned_away + forgetful.sum(party => party.size)
+
+  // Nobody gets in early, and only a breakdown lets anyone in late.
+  for visit in riders {
+    slot = notes.slots.get(visit.party)
+    match visit.entry {
+      :walk_up | :single => expect slot is none
+      :return_time => expect slot == visit.joined_at / 15
+      :all_day => expect slot is some(missed)
+        and notes.broken_slots.has(missed)
+        and missed * 15 <= visit.joined_at
+    }
+  }
 }
 
 test "a repair that runs past closing still costs nobody their ride" {
   expect_everyone_rides(:packed, [:wait(250), :wait(250), :wait(70), :stop(:lift)])
+}
+
+test "a day with every kind of move costs nobody their ride" {
+  moves: List<Move> = [
+    :wait(100),
+    :take_slot(6),
+    :stand(5),
+    :stop(:lift),
+    :take_slot(1),
+    :wait(20),
+    :extend,
+    :stand(1),
+    :choose(Settings { share: 14, merge: :longest_wait, has_single_line: false }),
+    :wait(20),
+    :restart,
+    :stop(:sensor),
+    :restart,
+    :wait(250),
+    :choose(Settings { share: 4, is_issuing: false }),
+    :wait(209),
+    :stand(6),
+    :stop(:sensor),
+  ]
+  expect_everyone_rides(each(Crowd.all), moves)
 }
 
 test "whatever the manager does, everyone who's owed a ride gets one, once" (

@@ -14,3 +14,12 @@ pub type Entry = walk_up | return_time | all_day | single
 pub data Visit { party: Party, entry: Entry, joined_at: Int = 0, posted: Int = 0 }
 
 pub fn headcount(visits: [Visit]) -> Int { visits.sum(visit => visit.party.size) }
+
+pub spec fn visits_of(visits: [Visit], id: Int) -> Int {
+  visits.count(visit => visit.party.id == id)
+}
+
+pub proof fn reordering_keeps_visits(after: [Visit], before: [Visit]) {
+  require is_permutation(after, before)
+  claim every id: Int { visits_of(after, id) == visits_of(before, id) }
+}

@@ -19,3 +19,5 @@ pub fn Pass.is_valid(self, now: Int) -> Bool {
 pub fn all_day_seats(passes: [Pass]) -> Int {
   passes.sum(pass => if pass.is_all_day { pass.party.size } else { 0 })
 }
+
+pub spec fn passes_of(passes: [Pass], id: Int) -> Int { passes.count(pass => pass.party.id == id) }

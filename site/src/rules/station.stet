@@ -1,5 +1,5 @@
 // The three lines, and how they merge onto a train.
-import ./party { Visit, headcount }
+import ./party { Visit, headcount, reordering_keeps_visits, visits_of }
 import ./train { Train }
 
 // The loader looks this many parties down a line for one that fits a gap.
@@ -31,6 +31,9 @@ pub fn Lines.join(edit self, visit: Visit) {
 pub fn Lines.load(edit self, share: Share, merge: Merge) -> Train {
   // Each party is either on this train or still in line. None is split, lost or seated twice.
   claim is_permutation(result.visits() + @everyone(), old @everyone())
+  claim every id: Int {
+    result.seatings_of(id) + visits_of(@everyone(), id) == visits_of(old @everyone(), id)
+  }
 
   // However large it is, the party at the front of each main line is never passed over.
   claim if old @walk_up.first() is some(front) { result.visits().has(front) }
@@ -41,6 +44,8 @@ pub fn Lines.load(edit self, share: Share, merge: Merge) -> Train {
   board_share(edit @walk_up, edit train, share)
   @board_merged(edit train, merge)
   board_all(edit @singles, edit train)
+  prove every id: Int { train.seatings_of(id) == visits_of(train.visits(), id) }
+  proof reordering_keeps_visits(train.visits() + @everyone(), old @everyone())
   train
 }
 

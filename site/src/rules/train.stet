@@ -30,6 +30,10 @@ pub fn Train.new() -> Train { Train { seatings: [] } }
 
 pub fn Train.visits(self) -> List<Visit> { @seatings.map(seating => seating.visit) }
 
+pub spec fn Train.seatings_of(self, id: Int) -> Int {
+  @seatings.count(seating => seating.visit.party.id == id)
+}
+
 pub fn Train.riders(self) -> Int { @seatings.sum(seating => seating.visit.party.size) }
 
 fn Train.free_in(self, row: Int) -> Int {
