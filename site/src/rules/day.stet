@@ -41,6 +41,10 @@ pub type Day {
   claim every id: Int {
     @places_of(id) <= if id <= @parties_seen { 1 } else { 0 }
   }
+  // An all-day pass is good at the gate at this very minute, so none is left unused at closing.
+  claim every pass in @book.passes {
+    if pass.is_all_day { slot_start(pass.slot) <= @now < closing }
+  }
   // Only the latest stop can still be under way.
   claim every at in 0..@stops.size - 1 { @stops[at].until <= @now }
   // Between minutes, nothing that the manager does takes away a pass, a place in a line or a ride.
@@ -144,6 +148,14 @@ pub fn Day.advance(edit self, settings: Settings) {
     }
   }
 
+  // Nor is any other pass lost before its slot has ended.
+  claim every pass in old @book.passes {
+    if not old @owes_all_day(pass) and old @now < slot_end(pass.slot) {
+      @book.passes.has(pass)
+        or @is_serving(Visit { party: pass.party, entry: :return_time, joined_at: old @now })
+    }
+  }
+
   // The only way out of a line is onto a train, and a ride that's been taken stays on record.
   claim every visit in old @lines.everyone() { @is_serving(visit) }
   claim if old (@is_over() or @is_stopped()) {
@@ -168,6 +180,7 @@ pub fn Day.advance(edit self, settings: Settings) {
 
 fn Day.receive(edit self, arrival: Arrival, posted: Int, settings: Settings) {
   claim every pass in old @book.passes { @book.passes.has(pass) }
+  claim every pass in @book.passes { not pass.is_all_day or (old @book.passes).has(pass) }
   claim @lines.returning == old @lines.returning
   claim every visit in old @lines.everyone() { @lines.everyone().has(visit) }
 
@@ -241,6 +254,17 @@ fn Day.run_return_gate(edit self) {
       @book.passes.has(Pass { ..pass, is_all_day: true })
         or @lines.returning.has(Visit { party: pass.party, entry: :all_day, joined_at: old @now })
     }
+  }
+
+  claim every pass in old @book.passes {
+    if not old @owes_all_day(pass) and @now < slot_end(pass.slot) {
+      @book.passes.has(pass)
+        or @lines.returning.has(Visit { party: pass.party, entry: :return_time, joined_at: @now })
+    }
+  }
+
+  claim every pass in @book.passes {
+    if pass.is_all_day { @now + 1 < closing }
   }
 
   (now, reopens_at, is_stopped) = (@now, @reopens_at(), @is_stopped())
