@@ -1,10 +1,11 @@
 // A simulated day at the ride, a minute at a time. One train leaves in each minute that it runs.
 import ./book { Book }
-import ./capacity { Outlook, can_promise }
+import ./capacity { Outlook, booked_in, can_promise }
 import ./clock { Slot, closing, slot_end, slot_start }
 import ./crowd { Arrival, Crowd, has_come_back }
-import ./party { Entry, Party, PartySize, Visit, headcount, visits_of }
+import ./party { Entry, Party, PartySize, Visit, headcount, returning_guests, visits_of }
 import ./pass { Pass, passes_of }
+import ./promises { adds_only_what_fits, are_held, fit_from, spares_the_minimum }
 import ./settings { Settings }
 import ./sign
 import ./station { Lines }
@@ -45,6 +46,7 @@ pub type Day {
   claim every pass in @book.passes {
     if pass.is_all_day { slot_start(pass.slot) <= @now < closing }
   }
+  claim @lines.is_sorted_by_entry()
   // Only the latest stop can still be under way.
   claim every at in 0..@stops.size - 1 { @stops[at].until <= @now }
   // Between minutes, nothing that the manager does takes away a pass, a place in a line or a ride.
@@ -100,6 +102,10 @@ pub fn Day.restart(edit self) {
 }
 
 pub fn Day.outlook(self, settings: Settings) -> Outlook {
+  claim result.now == @now and result.share == settings.share
+  claim result.running_from == if @is_stopped() { @reopens_at() } else { @now }
+  claim result.in_return_line == returning_guests(@lines.everyone())
+
   Outlook {
     now: @now,
     running_from: max(@now, @reopens_at()),
@@ -139,6 +145,16 @@ spec fn Day.is_serving(self, visit: Visit) -> Bool {
     or (@departures.last() is some(last) and last.train.visits().has(visit))
 }
 
+// The guests in the return line, and those who have just boarded from it if a train `has_left`.
+spec fn Day.returning_before_boarding(self, has_left: Bool) -> Int {
+  returning_guests(@lines.everyone())
+    + if has_left and @departures.last() is some(last) {
+      returning_guests(last.train.visits())
+    } else {
+      0
+    }
+}
+
 pub fn Day.advance(edit self, settings: Settings) {
   // Until closing, the only way to lose a slot that a breakdown ran into is to use it.
   claim every pass in old @book.passes {
@@ -153,6 +169,15 @@ pub fn Day.advance(edit self, settings: Settings) {
     if not old @owes_all_day(pass) and old @now < slot_end(pass.slot) {
       @book.passes.has(pass)
         or @is_serving(Visit { party: pass.party, entry: :return_time, joined_at: old @now })
+    }
+  }
+
+  // New slots come only from what's left, under the minimum that the manager has set.
+  claim spares_the_minimum(old @book.passes, @book.passes, settings)
+  claim every in_return_line: Size {
+    if in_return_line == @returning_before_boarding(not old (@is_over() or @is_stopped())) {
+      outlook = Outlook { ..old @outlook(settings), in_return_line }
+      adds_only_what_fits(old @book.passes, @book.passes, outlook)
     }
   }
 
@@ -173,14 +198,33 @@ pub fn Day.advance(edit self, settings: Settings) {
   posted = @posted_wait(settings)
   @signs.push(posted)
   @run_return_gate()
-  for arrival in @crowd.arrivals(@now) { @receive(arrival, posted, settings) }
+  spec (kept, outlook_at_gate) = (@book.passes.size, @outlook(settings))
+  @receive_crowd(posted, settings)
+  prove are_held(@book.passes[..kept], old @book.passes)
+  prove adds_only_what_fits(old @book.passes, @book.passes, outlook_at_gate)
+  prove outlook_at_gate.in_return_line == returning_guests(@lines.everyone())
   if not @is_stopped() { @dispatch(settings) }
   @now += 1
+  prove outlook_at_gate.in_return_line == @returning_before_boarding(not old @is_stopped())
+  prove outlook_at_gate
+    == Outlook { ..old @outlook(settings), in_return_line: outlook_at_gate.in_return_line }
+  prove adds_only_what_fits(old @book.passes, @book.passes, outlook_at_gate)
+}
+
+fn Day.receive_crowd(edit self, posted: Int, settings: Settings) {
+  claim @book.passes.starts_with(old @book.passes)
+  claim fit_from(old @book.passes.size, @book.passes, old @outlook(settings))
+  claim spares_the_minimum(old @book.passes, @book.passes, settings)
+  claim @lines.returning == old @lines.returning
+  claim every visit in old @lines.everyone() { @lines.everyone().has(visit) }
+
+  for arrival in @crowd.arrivals(@now) { @receive(arrival, posted, settings) }
 }
 
 fn Day.receive(edit self, arrival: Arrival, posted: Int, settings: Settings) {
-  claim every pass in old @book.passes { @book.passes.has(pass) }
-  claim every pass in @book.passes { not pass.is_all_day or (old @book.passes).has(pass) }
+  claim @book.passes.starts_with(old @book.passes)
+  claim fit_from(old @book.passes.size, @book.passes, old @outlook(settings))
+  claim spares_the_minimum(old @book.passes, @book.passes, settings)
   claim @lines.returning == old @lines.returning
   claim every visit in old @lines.everyone() { @lines.everyone().has(visit) }
 
@@ -227,6 +271,9 @@ pub fn Day.send_for_slot(edit self, size: PartySize, settings: Settings) -> Part
     result is none and @book == old @book
   }
 
+  claim fit_from(old @book.passes.size, @book.passes, old @outlook(settings))
+  claim spares_the_minimum(old @book.passes, @book.passes, settings)
+
   party = @new_party(size, is_yours: true)
   _ = try @offer_slot(party, closing, settings)
   party
@@ -267,6 +314,11 @@ fn Day.run_return_gate(edit self) {
     if pass.is_all_day { @now + 1 < closing }
   }
 
+  claim are_held(@book.passes, old @book.passes)
+  claim every slot: Slot {
+    booked_in(@book.passes, slot) <= booked_in(old @book.passes, slot)
+  }
+
   (now, reopens_at, is_stopped) = (@now, @reopens_at(), @is_stopped())
   @book.begin_minute(now, is_stopped)
   admitted = @book.admit(now, pass => has_come_back(pass, now, reopens_at))
@@ -287,6 +339,10 @@ fn visit_for(pass: Pass, now: Int) -> Visit {
 
 fn Day.dispatch(edit self, settings: Settings) {
   claim @book == old @book
+  claim @departures.last() is some(last)
+    and last.time == @now
+    and @departures == old @departures + [last]
+  claim @returning_before_boarding(true) == returning_guests(old @lines.everyone())
   claim every visit in old @lines.everyone() { @is_serving(visit) }
 
   train = @lines.load(settings.share, settings.merge)

@@ -19,7 +19,14 @@ pub spec fn visits_of(visits: [Visit], id: Int) -> Int {
   visits.count(visit => visit.party.id == id)
 }
 
+pub spec fn Visit.is_returning(self) -> Bool { @entry is :return_time | :all_day }
+
+pub spec fn returning_guests(visits: [Visit]) -> Int {
+  visits.sum(visit => if visit.is_returning() { visit.party.size } else { 0 })
+}
+
 pub proof fn reordering_keeps_visits(after: [Visit], before: [Visit]) {
   require is_permutation(after, before)
   claim every id: Int { visits_of(after, id) == visits_of(before, id) }
+  claim returning_guests(after) == returning_guests(before)
 }

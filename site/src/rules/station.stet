@@ -1,5 +1,5 @@
 // The three lines, and how they merge onto a train.
-import ./party { Visit, headcount, reordering_keeps_visits, visits_of }
+import ./party { Visit, headcount, reordering_keeps_visits, returning_guests, visits_of }
 import ./train { Train }
 
 // The loader looks this many parties down a line for one that fits a gap.
@@ -15,6 +15,13 @@ pub type Merge = returns_first | take_turns | longest_wait
 pub data Lines { walk_up: List<Visit> = [], returning: List<Visit> = [], singles: List<Visit> = [] }
 
 pub spec fn Lines.everyone(self) -> [Visit] { @walk_up + @returning + @singles }
+
+// Everyone stands in the line that they came for.
+pub spec fn Lines.is_sorted_by_entry(self) -> Bool {
+  (every visit in @walk_up { visit.entry == :walk_up })
+    and (every visit in @returning { visit.is_returning() })
+    and (every visit in @singles { visit.entry == :single })
+}
 
 pub fn Lines.is_empty(self) -> Bool {
   @walk_up.is_empty() and @returning.is_empty() and @singles.is_empty()
@@ -35,6 +42,10 @@ pub fn Lines.load(edit self, share: Share, merge: Merge) -> Train {
     result.seatings_of(id) + visits_of(@everyone(), id) == visits_of(old @everyone(), id)
   }
 
+  claim returning_guests(result.visits()) + returning_guests(@everyone())
+    == returning_guests(old @everyone())
+  claim if old @is_sorted_by_entry() { @is_sorted_by_entry() }
+
   // However large it is, the party at the front of each main line is never passed over.
   claim if old @walk_up.first() is some(front) { result.visits().has(front) }
   claim if old @returning.first() is some(front) { result.visits().has(front) }
@@ -52,6 +63,7 @@ pub fn Lines.load(edit self, share: Share, merge: Merge) -> Train {
 // Boards the first party within reach that fits, and returns how many seats it took.
 fn board_next(edit line: List<Visit>, edit train: Train) -> Int {
   claim is_permutation(train.visits() + line, old train.visits() + old line)
+  claim every visit in line { (old line).has(visit) }
   claim every visit in old train.visits() { train.visits().has(visit) }
   claim result == headcount(old line) - headcount(line)
   claim if result == 0 { is_stuck(line, train) }
@@ -73,6 +85,7 @@ spec fn is_stuck(line: [Visit], train: Train) -> Bool {
 
 fn board_share(edit line: List<Visit>, edit train: Train, share: Share) {
   claim is_permutation(train.visits() + line, old train.visits() + old line)
+  claim every visit in line { (old line).has(visit) }
   claim every visit in old train.visits() { train.visits().has(visit) }
   claim headcount(old line) - headcount(line) >= share or is_stuck(line, train)
   claim if old train.seatings.size <= 1 and old line.first() is some(front) {
@@ -89,6 +102,7 @@ fn board_share(edit line: List<Visit>, edit train: Train, share: Share) {
 
 fn board_all(edit line: List<Visit>, edit train: Train) {
   claim is_permutation(train.visits() + line, old train.visits() + old line)
+  claim every visit in line { (old line).has(visit) }
   claim every visit in old train.visits() { train.visits().has(visit) }
 
   while board_next(edit line, edit train) > 0 {}
@@ -97,6 +111,7 @@ fn board_all(edit line: List<Visit>, edit train: Train) {
 // If nobody fits from the line whose turn it is, the other line gets the seats.
 fn Lines.board_merged(edit self, edit train: Train, merge: Merge) {
   claim is_permutation(train.visits() + @everyone(), old train.visits() + old @everyone())
+  claim if old @is_sorted_by_entry() { @is_sorted_by_entry() }
   claim every visit in old train.visits() { train.visits().has(visit) }
 
   var was_returns_turn = false

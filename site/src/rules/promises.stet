@@ -1,0 +1,38 @@
+// How the book of passes may grow. Only claims use these, to compare it before and after a change.
+import ./capacity { Outlook, booked_in, can_promise }
+import ./clock { Slot, slot_minutes }
+import ./pass { Pass }
+import ./settings { Settings }
+import ./train { train_seats }
+
+// The first passes are ones that were already held, and each of the rest fits beside all before it.
+pub spec fn adds_only_what_fits(before: [Pass], after: [Pass], outlook: Outlook) -> Bool {
+  opaque
+  any kept in 0..=after.size {
+    are_held(after[..kept], before) and fit_from(kept, after, outlook)
+  }
+}
+
+// A pass that was held before may have become an all-day one.
+pub spec fn are_held(passes: [Pass], before: [Pass]) -> Bool {
+  every pass in passes {
+    before.has(pass) or before.has(Pass { ..pass, is_all_day: false })
+  }
+}
+
+pub spec fn fit_from(first: Int, passes: [Pass], outlook: Outlook) -> Bool {
+  every at, pass in passes {
+    if at >= first {
+      not pass.is_all_day and can_promise(passes[..at], outlook, pass.slot, pass.party.size)
+    }
+  }
+}
+
+// What walk-up guests rely on: no slot gains a promise of the seats that are set aside for them.
+pub spec fn spares_the_minimum(before: [Pass], after: [Pass], settings: Settings) -> Bool {
+  every slot: Slot {
+    booked_in(after, slot) <= booked_in(before, slot)
+      or settings.is_issuing
+        and booked_in(after, slot) <= slot_minutes * (train_seats - settings.share)
+  }
+}
