@@ -115,6 +115,15 @@ pub fn Day.outlook(self, settings: Settings) -> Outlook {
 }
 
 pub fn Day.posted_wait(self, settings: Settings) -> Int {
+  claim if settings.method == :last_rider {
+    result == sign.posted_wait(@last_walk_up_wait, settings.padding)
+  } else {
+    (ahead, outlook) = (headcount(@lines.walk_up), @outlook(settings))
+    wait =
+      sign.forecast(ahead, @book.passes, outlook, settings.merge, is_issuing: settings.is_issuing)
+    result == sign.posted_wait(wait, settings.padding)
+  }
+
   estimate = match settings.method {
     :forecast => sign.forecast(
       headcount(@lines.walk_up),
@@ -189,6 +198,18 @@ pub fn Day.advance(edit self, settings: Settings) {
     @departures.last() is some(last)
       and last.time == old @now
       and @departures == old @departures + [last]
+  }
+
+  // The train is loaded, and the sign is set, as the manager chose. Guests are told what it says.
+  claim before Lines.load(_, share, merge) { share == settings.share and merge == settings.merge }
+  claim if not old @is_over() { @signs == old @signs + [old @posted_wait(settings)] }
+  claim before Lines.join(_, visit) {
+    visit.joined_at == old @now
+      and if visit.entry == :single {
+        settings.has_single_line and visit.party.size == 1
+      } else {
+        visit.entry == :walk_up and visit.posted == old @posted_wait(settings)
+      }
   }
 
   claim @now == old @now + if old @is_over() { 0 } else { 1 }
@@ -342,6 +363,7 @@ fn Day.dispatch(edit self, settings: Settings) {
   claim @departures.last() is some(last)
     and last.time == @now
     and @departures == old @departures + [last]
+  claim any Lines.load(_, _, _) returned loaded { @departures.last()?.train == loaded }
   claim @returning_before_boarding(true) == returning_guests(old @lines.everyone())
   claim every visit in old @lines.everyone() { @is_serving(visit) }
 

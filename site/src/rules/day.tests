@@ -1,4 +1,5 @@
 import ./pass { all_day_seats }
+import ./station { Merge }
 
 const usual = Settings {}
 
@@ -90,6 +91,50 @@ test "closed lines take nobody new" {
   expect day.departures.all(
     departure => departure.train.visits().all(visit => visit.entry == :walk_up)
   )
+}
+
+// The walk-up seats on an average train, just after a repair, while both main lines are long.
+fn walk_up_seats(settings: Settings) -> Int {
+  var day = busy_day_at(120)
+  day.stop(:lift)
+  run(edit day, 50)
+  run(edit day, 10, settings: Settings { share: 14 })
+  earlier = day.departures.size
+  run(edit day, 10, settings: settings)
+  expect day.lines.walk_up.size > 4 and day.lines.returning.size > 4
+  riders = day.departures[earlier..].flat_map(departure => departure.train.visits())
+  headcount(riders.filter(visit => visit.entry == :walk_up)) / 10
+}
+
+test "the trains follow the minimum and the merge from the next minute on" {
+  // A party can take the walk-up line past its minimum, and small ones fill the gaps.
+  share = each(4, 8, 13)
+  expect share <= walk_up_seats(Settings { share }) <= share + 2
+  expect 9 <= walk_up_seats(Settings { share: 4, merge: :take_turns }) <= 11
+  expect walk_up_seats(Settings { share: 4, merge: :longest_wait }) >= 14
+}
+
+test "the sign follows the minimum and the merge at once" {
+  day = busy_day_at(120)
+  signs = Merge.all.map(merge => day.posted_wait(Settings { merge }))
+  expect signs[0] > signs[2] and signs[0] > day.posted_wait(Settings { share: 14 })
+}
+
+test "a slot sells out at the seats that the minimum leaves" {
+  settings = Settings { share: each(4, 8, 14) }
+  var day = Day(:busy)
+  while day.next_slot(1, settings) == 1 { _ = day.send_for_slot(1, settings) }
+  expect day.book.passes.size == 15 * (18 - settings.share)
+}
+
+test "the last rider's wait is that of the last walk-up party to board" {
+  var day = busy_day_at(50)
+  for now in 50..70 {
+    day.advance(usual)
+    riders = day.departures[now].train.visits()
+    last = riders.last_where(visit => visit.entry == :walk_up) else panic("there's a line")
+    expect day.last_walk_up_wait == now - last.joined_at
+  }
 }
 
 type Move =

@@ -50,6 +50,17 @@ pub fn Lines.load(edit self, share: Share, merge: Merge) -> Train {
   claim if old @walk_up.first() is some(front) { result.visits().has(front) }
   claim if old @returning.first() is some(front) { result.visits().has(front) }
 
+  // Before the chosen merge shares out any seats, the walk-up line has had its minimum or has
+  // nobody within reach who fits. Only one other party, from the return line, has boarded by then.
+  claim Lines.board_merged called
+  claim before Lines.board_merged(lines, train, chosen) {
+    chosen == merge
+      and (headcount(old @walk_up) - headcount(lines.walk_up) >= share
+        or is_stuck(lines.walk_up, train))
+      and lines.returning.size >= old @returning.size - 1
+      and lines.singles == old @singles
+  }
+
   var train = Train()
   _ = board_next(edit @returning, edit train)
   board_share(edit @walk_up, edit train, share)
