@@ -1,5 +1,6 @@
 import test_tabs { css }
 import ../helpers { later, noon, open_paused, skip }
+import ../rules/clock { slot_text }
 import ../rules/party { headcount }
 
 with test_tabs
@@ -39,4 +40,15 @@ test "the day goes on under all the settings that were chosen" {
   lines = later(noon(), 60, settings: chosen).lines
   expect tab.texts(css(".headcount"))
     == ["{headcount(lines.walk_up)} guests", "{headcount(lines.returning)} guests", "0 guests"]
+}
+
+test "the trains and the new return times keep to the minimum that was chosen" {
+  (tab, share) = (open_paused(), each(4, 14))
+  tab.type("Walk-up minimum", "{share}")
+  skip(tab, 60)
+  day = later(noon(), 60, settings: Settings { share })
+  next = day.next_slot(2, Settings { share }) else panic("not sold out")
+  expect tab.texts(css(".headcount"))[..2]
+    == ["{headcount(day.lines.walk_up)} guests", "{headcount(day.lines.returning)} guests"]
+  expect tab.texts(css("#returns .board strong")) == [slot_text(next)]
 }

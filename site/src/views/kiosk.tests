@@ -59,3 +59,18 @@ test "there's no slot to take while return times are paused, and no way in after
   skip(tab, 480)
   expect tab.is_disabled("Stand in line")
 }
+
+test "a party of your own gets no slot out of a raised minimum" {
+  tab = open_paused()
+  tab.type("Walk-up minimum", "14")
+  tab.click("Take 14:45–15:00")
+  expect ticket(tab)[1] == "14:45–15:00"
+}
+
+test "a party of your own is told what the sign says under the chosen settings" {
+  tab = open_paused()
+  tab.type("Walk-up minimum", "14")
+  tab.type("Safety margin", "20")
+  tab.click("Stand in line")
+  expect ticket(tab)[2] == "In line since 12:00. The sign said 45 min."
+}
