@@ -160,9 +160,14 @@ fn Notes.look_at(edit self, day: Day) {
     expect @slots.get_or_insert(pass.party, pass.slot) == pass.slot
   }
 
-  for visit in day.lines.walk_up { @owed.add(visit.party) }
-  for visit in day.lines.returning { @owed.add(visit.party) }
-  for visit in day.lines.singles { @owed.add(visit.party) }
+  for line in [day.lines.walk_up[..], day.lines.returning[..], day.lines.singles[..]] {
+    for at, visit in line {
+      @owed.add(visit.party)
+
+      // Nobody stands ahead of a party that came earlier.
+      expect at == 0 or line[at - 1].joined_at <= visit.joined_at
+    }
+  }
 }
 
 fn run_watched(edit day: Day, settings: Settings, edit notes: Notes) {

@@ -52,3 +52,27 @@ test "the trains and the new return times keep to the minimum that was chosen" {
     == ["{headcount(day.lines.walk_up)} guests", "{headcount(day.lines.returning)} guests"]
   expect tab.texts(css("#returns .board strong")) == [slot_text(next)]
 }
+
+test "the sign follows the merge and its method" {
+  tab = open_paused()
+  tab.click("Longest wait")
+
+  // The 323 in line get 9 seats of the first 3 trains, and then 16, so the wait is 21 minutes.
+  expect tab.texts(css("#walk-up .board strong")) == ["25 min"]
+
+  // A forecast would add the repair, but the last rider's wait knows nothing of it.
+  tab.click("Last rider's wait")
+  tab.click("Lift motor, 50 min")
+  expect tab.texts(css("#walk-up .board strong"))
+    == ["{noon().posted_wait(Settings { method: :last_rider })} min"]
+}
+
+test "the day goes on with return times paused, and with a margin on the sign" {
+  tab = open_paused()
+  tab.click("Hand out return times")
+  tab.type("Safety margin", "20")
+  skip(tab, 90)
+  lines = later(noon(), 90, settings: Settings { is_issuing: false, padding: 20 }).lines
+  expect tab.texts(css(".headcount"))[..2]
+    == ["{headcount(lines.walk_up)} guests", "{headcount(lines.returning)} guests"]
+}
