@@ -24,18 +24,36 @@ P pauses, S skips 15 minutes, and ? opens the guide.
 
 The rules are in site/src/rules/. Beside that folder are the state (console.stet and logbook.stet) and views/. These are proved, for every call that returns:
 
-- **A party rides on one train.** After a train is loaded, each party that was in a line is either still in one or on that train, with a seat for every member. (station.stet, train.stet)
+- **A party rides on one train.** All day long, a party is in one place at most: with a pass, in a line, or on a single train with a seat for every member. The only way out of a line is onto a train, and the day isn't over until the lines are empty. (day.stet, station.stet, train.stet)
 - **No row is overfilled.** (train.stet)
 - **The parties at the front of the walk-up and return lines always get the next train,** however large they are. (station.stet)
-- **A slot that's missed through a breakdown stays valid all day.** If the ride is stopped for any minute of an unused pass's slot, the pass is valid until closing, and no minute takes it away except by putting its party in line or on the train. (pass.stet, book.stet, day.stet)
-- **New slots come only from what's left.** A new pass fits beside the existing promises and the walk-up minimum: within its slot, between now and then, and over the rest of the day. Giving that rule the right minimum, reopening time and length of the return line is only tested. (capacity.stet, book.stet)
+- **A slot that's missed through a breakdown stays valid all day.** If the ride is stopped for any minute of an unused pass's slot, the pass is valid until closing. Its party has joined the return line by then, and keeps the pass until it does. No other pass is lost before its slot ends. (day.stet, book.stet, pass.stet)
+- **Nothing that the manager does between minutes costs anyone a pass or a place in line.** Stopping, extending and restarting change neither, and sending in a party adds only that party. (day.stet)
+- **New slots come only from what's left.** Each pass that's handed out, to the crowd or to your own party, fits beside the existing promises, the return line and the minimum in the settings: within its slot, between now and then, and over the rest of the day, with no seats counted before the repair is due to end. No slot gains a promise of the walk-up line's seats, or any promise while return times are paused. Your party gets the slot that it was offered. (day.stet, promises.stet, capacity.stet)
+- **The settings reach the trains and the sign.** A train leaves in each minute that the ride runs, loaded with the chosen minimum and merge. Before the merge shares out any seats, the walk-up line has had its minimum, or none of its first four parties fits. The sign is the chosen estimate plus the margin, rounded up, and it's what each walk-up guest is told. (day.stet, station.stet, sign.stet)
+
+The proofs stop at `Day`, the simulated day. They cover whatever settings it's given, and say nothing about what the page draws.
 
 ## What's only tested
 
+- That the page gives the day the settings that are on the desk, and the page's controls, figures, tables and drawings.
 - That every seat that can safely be promised is offered, against a slow model.
-- That each train gives the walk-up line its minimum before the merge shares out the rest, and how each merge does that.
-- That everyone whose slot a breakdown ran into does ride, and nobody rides twice, over whole days of random stops and settings.
-- The forecast, the crowd, and the page's controls, figures, tables and drawings.
+- How each merge shares out its seats, which parties fit a gap, and that each line keeps its order.
+- That a day comes to an end with every guest accounted for, and that nobody gets in before their slot, or after it without a breakdown. The test follows every party through whole days of random stops, settings and parties of your own.
+- The crowd, the last rider's wait, and the forecast.
+
+### How good the forecast is
+
+It's an estimate. The tests play whole days with each crowd, minimum and merge, with no safety margin, the single-rider line open and the settings left alone. They hold it to these limits:
+
+| The day | The most that anyone waits beyond the sign | How far the sign is above the wait, on average |
+|-|-|-|
+| No stop, and a minimum of 8 or more | 5 min | 0 to 6 min |
+| No stop, and a lower minimum | 5 min | 0 to 10 min |
+| A 50-minute stop at 12:00, 15:07 or 18:20, for those who join once it has begun | 6, 15 and 11 min | 0 to 11 min |
+| Return times paused, tried with Returns first and a minimum of 4 or 14 | 5 min, or 12 for the rush at opening, who all read one sign | 0 to 3 min |
+
+On a day with no stop, up to 40% wait a little longer than they were told, which is at a minimum of 14. A low minimum with Returns first errs the other way, and on Holiday crush about half board more than ten minutes early. The forecast can't foresee a stop, a repair that runs over or a change of settings, so there's no limit for those who are already in line then.
 
 ## Where the brief was silent
 
@@ -44,6 +62,7 @@ The rules are in site/src/rules/. Beside that folder are the state (console.stet
 - The front party of the return line boards first, then the walk-up minimum, then the merge, then single riders. The loader looks four parties down a line for one that fits. If none does, that train can give the walk-up line less than its minimum.
 - A party of five or six takes two neighboring rows.
 - Guests walk away if the sign is too high for them, but never leave a line. About one party in 17 forgets its slot, which then lapses. All who have an all-day pass come back.
+- The forecast expects the return times that are still on offer to be taken, unless they're paused.
 - The sign rounds up to five minutes. It was *fair* to a guest who waited no longer than it said, and at most ten minutes less.
 
 ## Stet's parts
