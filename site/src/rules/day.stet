@@ -203,6 +203,7 @@ pub fn Day.advance(edit self, settings: Settings) {
   // The train is loaded, and the sign is set, as the manager chose. Guests are told what it says.
   claim before Lines.load(_, share, merge) { share == settings.share and merge == settings.merge }
   claim if not old @is_over() { @signs == old @signs + [old @posted_wait(settings)] }
+  claim before Day.receive_crowd(_, told, _) { told == old @posted_wait(settings) }
   claim before Lines.join(_, visit) {
     visit.joined_at == old @now
       and if visit.entry == :single {
@@ -223,6 +224,7 @@ pub fn Day.advance(edit self, settings: Settings) {
   @receive_crowd(posted, settings)
   prove are_held(@book.passes[..kept], old @book.passes)
   prove adds_only_what_fits(old @book.passes, @book.passes, outlook_at_gate)
+  prove outlook_at_gate == @outlook(settings)
   prove outlook_at_gate.in_return_line == returning_guests(@lines.everyone())
   if not @is_stopped() { @dispatch(settings) }
   @now += 1
@@ -236,6 +238,7 @@ fn Day.receive_crowd(edit self, posted: Int, settings: Settings) {
   claim @book.passes.starts_with(old @book.passes)
   claim fit_from(old @book.passes.size, @book.passes, old @outlook(settings))
   claim spares_the_minimum(old @book.passes, @book.passes, settings)
+  claim every visit in @lines.walk_up { (old @lines.walk_up).has(visit) or visit.posted == posted }
   claim @lines.returning == old @lines.returning
   claim every visit in old @lines.everyone() { @lines.everyone().has(visit) }
 
@@ -246,6 +249,7 @@ fn Day.receive(edit self, arrival: Arrival, posted: Int, settings: Settings) {
   claim @book.passes.starts_with(old @book.passes)
   claim fit_from(old @book.passes.size, @book.passes, old @outlook(settings))
   claim spares_the_minimum(old @book.passes, @book.passes, settings)
+  claim every visit in @lines.walk_up { (old @lines.walk_up).has(visit) or visit.posted == posted }
   claim @lines.returning == old @lines.returning
   claim every visit in old @lines.everyone() { @lines.everyone().has(visit) }
 
