@@ -63,6 +63,7 @@ pub fn Lines.load(edit self, share: Share, merge: Merge) -> Train {
 
   var train = Train()
   _ = board_next(edit @returning, edit train)
+  prove train.seatings.size <= 1  // So there's still room for the front of the walk-up line.
   board_share(edit @walk_up, edit train, share)
   @board_merged(edit train, merge)
   board_all(edit @singles, edit train)
@@ -77,6 +78,7 @@ fn board_next(edit line: List<Visit>, edit train: Train) -> Int {
   claim every visit in line { (old line).has(visit) }
   claim every visit in old train.visits() { train.visits().has(visit) }
   claim result == headcount(old line) - headcount(line)
+  claim train.seatings.size <= old train.seatings.size + 1
   claim if result == 0 { is_stuck(line, train) }
   claim if old train.seatings.size <= 1 and old line.first() is some(front) {
     train.visits().has(front)
