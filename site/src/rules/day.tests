@@ -52,6 +52,13 @@ test "a breakdown pushes back the next return time, and its backlog is worked of
   expect day.lines.returning.all(visit => visit.entry == :return_time)
 }
 
+test "a pass that has run out holds back no slot" {
+  day = busy_day_at(each(30, 45, 60))
+  promises = day.book.passes.filter(pass => day.now < slot_end(pass.slot))
+  earliest = capacity.plan(promises, day.outlook(usual)).find_where(slot => slot.free >= 4)
+  expect earliest is some(slot) and day.next_slot(4, usual) == slot
+}
+
 test "a sign that repeats the last rider's wait doesn't see a breakdown" {
   settings = Settings { method: :last_rider }
   var day = busy_day_at(60)
