@@ -46,6 +46,9 @@ pub type Day {
   claim every pass in @book.passes {
     if pass.is_all_day { slot_start(pass.slot) <= @now < closing }
   }
+  // No pass outstays its slot unless it's an all-day one, so no seat is held for one that's no
+  // good.
+  claim every pass in @book.passes { pass.is_all_day or @now < slot_end(pass.slot) }
   claim @lines.is_sorted_by_entry()
   // Only the latest stop can still be under way.
   claim every at in 0..@stops.size - 1 { @stops[at].until <= @now }
