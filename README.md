@@ -48,9 +48,9 @@ It's an estimate. The tests play whole days with each crowd, minimum and merge, 
 
 | The day | The most that anyone waits beyond the sign | How far the sign is above the wait, on average |
 |-|-|-|
-| No stop, and a minimum of 8 or more | 5 min | 0 to 6 min |
+| No stop, and a minimum of 8 or more | 5 min, or 6 at a minimum of 14 | 0 to 6 min |
 | No stop, and a lower minimum | 5 min | 0 to 10 min |
-| A 50-minute stop at 12:00, 15:07 or 18:20, for those who join once it has begun | 6, 15 and 11 min | 0 to 11 min |
+| A 50-minute stop at 12:00, 15:07 or 18:20, for those who join once it has begun | 7, 13 and 11 min | 0 to 11 min |
 | Return times paused, tried with Returns first and a minimum of 4 or 14 | 5 min, or 12 for the rush at opening, who all read one sign | 0 to 3 min |
 
 On a day with no stop, up to 40% wait a little longer than they were told, which is at a minimum of 14. A low minimum with Returns first errs the other way, and on Holiday crush about half board more than ten minutes early. The forecast can't foresee a stop, a repair that runs over or a change of settings, so there's no limit for those who are already in line then.

@@ -44,33 +44,33 @@ pub fn Book.admit(edit self, now: Int, has_come: pure fn(Pass) -> Bool) -> List<
   admitted
 }
 
-// If the ride is stopped, each pass that could be used now becomes an all-day one. Passes that
-// have run out are dropped.
-pub fn Book.begin_minute(edit self, now: Int, is_stopped: Bool) {
+// The ride is stopped, so each pass that could be used now becomes an all-day one.
+pub fn Book.rescue(edit self, now: Int) {
   claim every pass in old @passes {
-    if is_stopped and slot_start(pass.slot) <= now < slot_end(pass.slot) {
+    if slot_start(pass.slot) <= now < slot_end(pass.slot) {
       @passes.has(Pass { ..pass, is_all_day: true })
+    } else {
+      @passes.has(pass)
     }
   }
 
-  claim every pass in old @passes {
-    if pass.is_all_day and now < closing { @passes.has(pass) }
-  }
-
-  // Nobody loses a pass before its slot has ended.
-  claim every pass in old @passes {
-    if now < slot_end(pass.slot) {
-      @passes.has(pass) or @passes.has(Pass { ..pass, is_all_day: true })
-    }
-  }
-
-  // Nor does anybody gain one.
+  // Nobody gains a pass.
   claim every id: Int { passes_of(@passes, id) <= passes_of(old @passes, id) }
 
-  if is_stopped { @passes = @passes.map(pass => rescued(pass, now)) }
-  @passes.retain(pass => now < pass.expires_at())
+  @passes = @passes.map(pass => rescued(pass, now))
 }
 
 fn rescued(pass: Pass, now: Int) -> Pass {
   Pass { ..pass, is_all_day: pass.is_all_day or pass.is_valid(now) }
+}
+
+// Drops the passes that have run out by `time`.
+pub fn Book.drop_lapsed(edit self, time: Int) {
+  claim every pass in old @passes {
+    if time < if pass.is_all_day { closing } else { slot_end(pass.slot) } { @passes.has(pass) }
+  }
+
+  claim every id: Int { passes_of(@passes, id) <= passes_of(old @passes, id) }
+
+  @passes.retain(pass => time < pass.expires_at())
 }

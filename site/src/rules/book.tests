@@ -7,6 +7,11 @@ fn book_of_fours(count: Int) -> Book {
   book
 }
 
+fn run_minute(edit book: Book, now: Int, is_stopped: Bool) {
+  if is_stopped { book.rescue(now) }
+  book.drop_lapsed(now + 1)
+}
+
 test "a party gets the first slot that holds all of it" {
   book = book_of_fours(14)
   expect book.next_slot(4, outlook) == 1
@@ -30,13 +35,15 @@ test "a pass works once, and only in its slot" {
 
 test "an unused pass lapses if the ride ran all through its slot" {
   var book = book_of_fours(1)
-  for now in 0..=30 { book.begin_minute(now, now < 15 or now == 30) }
+  for now in 0..29 { run_minute(edit book, now, now < 15) }
+  expect book.passes.size == 1
+  run_minute(edit book, 29, false)
   expect book.passes.is_empty()
 }
 
 test "one stopped minute in its slot keeps a pass valid until closing" {
   stopped_at = each(15, 29)
   var book = book_of_fours(1)
-  for now in 0..closing { book.begin_minute(now, now == stopped_at) }
+  for now in 0..closing - 1 { run_minute(edit book, now, now == stopped_at) }
   expect book.admit(closing - 1, _ => true).size == 1
 }

@@ -151,6 +151,11 @@ spec fn Day.owes_all_day(self, pass: Pass) -> Bool {
     and (pass.is_all_day or @is_stopped() and slot_start(pass.slot) <= @now < slot_end(pass.slot))
 }
 
+// Whether this is the last minute of a pass's slot, and its party still isn't at the gate.
+spec fn Day.is_no_show(self, pass: Pass) -> Bool {
+  @now + 1 == slot_end(pass.slot) and not has_come_back(pass, @now, @reopens_at())
+}
+
 // Whether a party is in a line, or on the train that has just left.
 spec fn Day.is_serving(self, visit: Visit) -> Bool {
   @lines.everyone().has(visit)
@@ -178,7 +183,7 @@ pub fn Day.advance(edit self, settings: Settings) {
 
   // Nor is any other pass lost before its slot has ended.
   claim every pass in old @book.passes {
-    if not old @owes_all_day(pass) and old @now < slot_end(pass.slot) {
+    if not old (@owes_all_day(pass) or @is_no_show(pass)) {
       @book.passes.has(pass)
         or @is_serving(Visit { party: pass.party, entry: :return_time, joined_at: old @now })
     }
@@ -332,14 +337,14 @@ fn Day.run_return_gate(edit self) {
   }
 
   claim every pass in old @book.passes {
-    if not old @owes_all_day(pass) and @now < slot_end(pass.slot) {
+    if not old (@owes_all_day(pass) or @is_no_show(pass)) {
       @book.passes.has(pass)
         or @lines.returning.has(Visit { party: pass.party, entry: :return_time, joined_at: @now })
     }
   }
 
   claim every pass in @book.passes {
-    if pass.is_all_day { @now + 1 < closing }
+    @now + 1 < if pass.is_all_day { closing } else { slot_end(pass.slot) }
   }
 
   claim are_held(@book.passes, old @book.passes)
@@ -347,14 +352,15 @@ fn Day.run_return_gate(edit self) {
     booked_in(@book.passes, slot) <= booked_in(old @book.passes, slot)
   }
 
-  (now, reopens_at, is_stopped) = (@now, @reopens_at(), @is_stopped())
-  @book.begin_minute(now, is_stopped)
+  (now, reopens_at) = (@now, @reopens_at())
+  if @is_stopped() { @book.rescue(now) }
   admitted = @book.admit(now, pass => has_come_back(pass, now, reopens_at))
   prove every id: Int {
     visits_of(admitted.map(pass => visit_for(pass, now)), id) == passes_of(admitted, id)
   }
 
   @lines.returning.append(admitted.map(pass => visit_for(pass, now)))
+  @book.drop_lapsed(now + 1)
 }
 
 fn visit_for(pass: Pass, now: Int) -> Visit {

@@ -80,11 +80,10 @@ test "a sign that has frightened everyone off comes down once the line is empty"
 }
 
 test "each guest who came has a pass, is in a line, has ridden or walked away" {
-  // No pass can lapse in the first half hour, and it takes a padded sign to put anyone off so
-  // early.
+  // No pass can lapse before 10:30, and it takes a padded sign to put anyone off so early.
   var day = Day(:packed), came = 0
-  run(edit day, 30, settings: Settings { padding: 20 })
-  for now in 0..30 { came += day.crowd.arrivals(now).sum(arrival => arrival.size) }
+  run(edit day, 29, settings: Settings { padding: 20 })
+  for now in 0..29 { came += day.crowd.arrivals(now).sum(arrival => arrival.size) }
   holding = day.book.passes.sum(pass => pass.party.size)
   in_line = headcount(day.lines.walk_up + day.lines.returning + day.lines.singles)
   ridden = day.departures.sum(departure => departure.train.riders())

@@ -8,8 +8,8 @@ test "a stop adds its repair to the sign, and takes its seats out of the slots o
   tab.click("Lift motor, 50 min")
   expect tab.is_visible("Reopens at 12:50") and tab.is_disabled("Sensor trip, 10 min")
 
-  // The sign said 35. From 12:50, the 692 guests with promises need 70 trains of 10 seats.
-  expect tab.texts(css(".board strong")) == ["85 min", "13:45–14:00"]
+  // The sign said 35. From 12:50, the 705 guests with promises need 71 trains of 10 seats.
+  expect tab.texts(css(".board strong")) == ["85 min", "14:00–14:15"]
 }
 
 test "a repair can run over, and then ends by itself" {

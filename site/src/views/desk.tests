@@ -12,7 +12,7 @@ test "a larger walk-up minimum shortens the posted wait, and pushes return times
   expect tab.is_visible("14 of 20 seats")
   expect tab.is_visible("That leaves 4 a train to promise, and 2 for gaps.")
 
-  // The 323 in line get 15 seats a train. The 692 with promises get 4, which takes until 14:53.
+  // The 317 in line get 15 seats a train. The 705 with promises get 4, which takes until 14:57.
   expect tab.texts(css(".board strong")) == ["25 min", "14:45–15:00"]
 }
 
@@ -57,7 +57,7 @@ test "the sign follows the merge and its method" {
   tab = open_paused()
   tab.click("Longest wait")
 
-  // The 323 in line get 9 seats of the first 3 trains, and then 16, so the wait is 21 minutes.
+  // The 317 in line get 9 seats of the first 5 trains, and then 16, so the wait is 22 minutes.
   expect tab.texts(css("#walk-up .board strong")) == ["25 min"]
 
   // A forecast would add the repair, but the last rider's wait knows nothing of it.

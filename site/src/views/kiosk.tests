@@ -10,8 +10,8 @@ test "a party in the walk-up line is ringed, and is told how its wait compared w
   tab.click("Party of 6")
   tab.double_click("Stand in line")
   expect ticket(tab)
-    == ["The Kestrel · Admit 6", "323 ahead of you", "In line since 12:00. The sign said 35 min."]
-  expect tab.count(css("#walk-up .ring")) == 1 and tab.is_visible("329 guests")
+    == ["The Kestrel · Admit 6", "317 ahead of you", "In line since 12:00. The sign said 35 min."]
+  expect tab.count(css("#walk-up .ring")) == 1 and tab.is_visible("323 guests")
   skip(tab, 45)
   minutes = ticket(tab)[1].strip_prefix("Rode at 12:")?.to_int() else panic("it has ridden")
   expect ticket(tab)[2].starts_with("You waited {minutes} min, and sat in rows ")

@@ -29,7 +29,7 @@ test "backing out of a new day leaves this one alone" {
 test "each day ends with a report" {
   tab = open_paused()
   tab.click("Run to close")
-  expect tab.is_visible("Summer Saturday: the lines were clear at 20:18")
+  expect tab.is_visible("Summer Saturday: the lines were clear at 20:17")
   tab.click("Look back over the day")
   tab.click("New day")
   tab.click("Quiet Tuesday")

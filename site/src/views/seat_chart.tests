@@ -39,11 +39,11 @@ test "a stop moves its slots' promises into later ones" {
   expect tip(tab, 9) == "12:15–12:30: no seats"
   expect tip(tab, 14) == "13:30–13:45: 120 kept for walk-ups, 150 held for the backlog"
 
-  // There are 670 guests with passes, and 22 in the return line.
+  // There are 661 guests with passes, and 44 in the return line.
   var placed = 0
   for slot in 8..40 {
     placed += height(tab, slot, "entry-return_time") + height(tab, slot, "entry-all_day")
   }
 
-  expect placed == 692
+  expect placed == 705
 }

@@ -24,6 +24,6 @@ test "the clock can skip ahead, and stops once the last guest has ridden" {
   tab.click("Skip 15 min")
   expect clock_of(tab) == "12:15"
   tab.click("Run to close")
-  expect clock_of(tab) == "20:18"
+  expect clock_of(tab) == "20:17"
   expect tab.is_disabled("Play") and tab.is_disabled("Skip 15 min")
 }
