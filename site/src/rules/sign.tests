@@ -33,6 +33,12 @@ test "missed slots lengthen the wait, even before they've been missed" {
   expect forecast(170, fives(24, 1), Outlook { ..running, running_from: 30 }, :returns_first) == 40
 }
 
+test "those with all-day passes are all expected in line by closing" {
+  // The ride reopens at 20:20 to 300 of them, who take 10 seats of each train. That leaves 9.
+  late = Outlook { ..running, now: 590, running_from: 620 }
+  expect forecast(180, fives(60, 38, is_all_day: true), late, :returns_first) == 30 + 20
+}
+
 test "the merge decides how much a long return line matters" {
   crowded = Outlook { ..running, in_return_line: 500 }
 
