@@ -1,5 +1,5 @@
 import ./crowd { Crowd }
-import ./day { Day }
+import ./day { Day, Fault }
 import ./party { Party }
 import ./report { Tally, Wait }
 import ./settings { Settings }
@@ -61,10 +61,15 @@ test "return times that are still on offer lengthen the wait too" {
 
 // Plays a whole day, and returns the walk-up guests' waits. No sign can foresee a breakdown, so
 // those who joined the line before one are left out.
-fn walk_up_waits(crowd: Crowd, settings: Settings, breaks_at: Int? = none) -> List<Wait> {
+fn walk_up_waits(
+  crowd: Crowd,
+  settings: Settings,
+  breaks_at: Int? = none,
+  fault: Fault = :lift,
+) -> List<Wait> {
   var day = Day(crowd)
   while not day.is_over() {
-    if breaks_at == day.now { day.stop(:lift) }
+    if breaks_at == day.now { day.stop(fault) }
     day.advance(settings)
   }
 
@@ -84,7 +89,7 @@ test "a low minimum or taking turns doesn't make the sign too hopeful" {
   expect tally_of(walk_up_waits(:busy, settings)).longer <= 5
 }
 
-// README.md gives the limits in these three tests.
+// README.md gives the limits in these four tests.
 test "with no stop, nobody waits more than a few minutes longer than the forecast" {
   set_time_limit(120s)
   settings = Settings { share: each(4..=14), merge: each(Merge.all) }
@@ -102,6 +107,17 @@ test "the forecast follows the waits through a breakdown and its backlog" {
   waits = walk_up_waits(each(Crowd.all), settings, breaks_at: breaks_at)
   tally = tally_of(waits)
   expect worst_overrun(waits) <= overrun and 0 <= tally.posted - tally.waited <= 11
+}
+
+test "a stop in the last hour leaves the forecast as close as on a day with none" {
+  set_time_limit(120s)
+  settings = Settings { share: each(4, 8, 14), merge: each(Merge.all) }
+  (breaks_at, fault) = (each(540, 555, 570, 585), each(Fault.all))
+  waits = walk_up_waits(each(Crowd.all), settings, breaks_at: breaks_at, fault: fault)
+
+  // A true sign can be so high that nobody joins the line before closing.
+  tally = report.tally(waits) else return
+  expect worst_overrun(waits) <= 5 and -2 <= tally.posted - tally.waited <= 6
 }
 
 test "with return times paused, the forecast expects nobody back" {
