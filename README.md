@@ -50,7 +50,8 @@ It's an estimate. The tests play whole days with each crowd, minimum and merge, 
 |-|-|-|
 | No stop, and a minimum of 8 or more | 5 min, or 6 at a minimum of 14 | 0 to 6 min |
 | No stop, and a lower minimum | 5 min | 0 to 10 min |
-| A 50-minute stop at 12:00, 15:07 or 18:20, for those who join once it has begun | 7, 13 and 11 min | 0 to 11 min |
+| A 50-minute stop at 12:00, 15:07 or 18:20, for those who join once it has begun | 7, 13 and 4 min | 0 to 11 min |
+| Any stop at 19:00, 19:15, 19:30 or 19:45, likewise, tried with a minimum of 4, 8 or 14 | 5 min | From 2 min below to 6 min above, or 10 at a minimum of 4 |
 | Return times paused, tried with Returns first and a minimum of 4 or 14 | 5 min, or 12 for the rush at opening, who all read one sign | 0 to 3 min |
 
 On a day with no stop, up to 40% wait a little longer than they were told, which is at a minimum of 14. A low minimum with Returns first errs the other way, and on Holiday crush about half board more than ten minutes early. The forecast can't foresee a stop, a repair that runs over or a change of settings, so there's no limit for those who are already in line then.
@@ -62,7 +63,7 @@ On a day with no stop, up to 40% wait a little longer than they were told, which
 - The front party of the return line boards first, then the walk-up minimum, then the merge, then single riders. The loader looks four parties down a line for one that fits. If none does, that train can give the walk-up line less than its minimum.
 - A party of five or six takes two neighboring rows.
 - Guests walk away if the sign is too high for them, but never leave a line. About one party in 17 forgets its slot, which then lapses. All who have an all-day pass come back.
-- The forecast expects the return times that are still on offer to be taken, unless they're paused.
+- The forecast expects the return times that are still on offer to be taken, unless they're paused. It expects those with all-day passes back within an hour of the repair, and by closing at the latest.
 - The sign rounds up to five minutes. It was *fair* to a guest who waited no longer than it said, and at most ten minutes less.
 
 ## Stet's parts

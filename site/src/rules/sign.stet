@@ -1,6 +1,6 @@
 // The wait that's posted at the walk-up entrance.
 import ./capacity { Outlook, planned_seats }
-import ./clock { slot_end, slot_minutes }
+import ./clock { closing, slot_end, slot_minutes }
 import ./pass { Pass }
 import ./station { Merge }
 
@@ -40,6 +40,9 @@ pub fn forecast(
     .filter(pass => pass.is_all_day or slot_end(pass.slot) <= outlook.running_from)
     .sum(pass => pass.party.size)
 
+  // The gate shuts at closing. If the repair ends after that, they're in line for the first train.
+  all_back_by = outlook.running_from + (closing - outlook.running_from).clamp(1, drift_back_minutes)
+
   var walk_up = ahead, returning = outlook.in_return_line, came_earlier: Int = returning
   var time = outlook.running_from
   loop {
@@ -54,12 +57,7 @@ pub fn forecast(
       )
     }
 
-    returning += portion(
-      all_day,
-      outlook.running_from,
-      outlook.running_from + drift_back_minutes,
-      time,
-    )
+    returning += portion(all_day, outlook.running_from, all_back_by, time)
     boarding = min(returning, return_seats(merge, outlook.share, came_earlier > 0))
     returning -= boarding
     came_earlier -= boarding
