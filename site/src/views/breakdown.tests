@@ -43,3 +43,20 @@ test "the backlog is everyone whose slot the stop ran into, and they all ride" {
   skip(tab, 120)
   expect tab.is_visible("Backlog: {missed} of {missed} guests have ridden")
 }
+
+test "a day that ends during a repair is closed, and isn't about to reopen" {
+  tab = open_paused()
+  tab.click("Hand out return times")
+  tab.click("Open the single-rider line")
+  tab.click("New day")
+  tab.click("Quiet Tuesday")
+
+  // The repair runs until 21:50, so the sign puts everyone off and the lines stay empty.
+  tab.click("Lift motor, 50 min")
+  for _ in 0..44 { tab.click("Needs 15 min more") }
+  expect tab.texts(css(".notice")) == ["Lift motor · 710 min to go"]
+  tab.click("Run to close")
+  tab.click("Look back over the day")
+  expect tab.texts(css(".status")) == ["Closed"] and tab.count(css(".notice")) == 0
+  expect tab.is_disabled("Needs 15 min more") and tab.is_disabled("Restart now")
+}
