@@ -52,6 +52,8 @@ pub type Day {
   claim @lines.is_sorted_by_entry()
   // Only the latest stop can still be under way.
   claim every at in 0..@stops.size - 1 { @stops[at].until <= @now }
+  // A day that's over isn't waiting for a repair.
+  claim not (@is_over() and @is_stopped())
   // Between minutes, nothing that the manager does takes away a pass, a place in a line or a ride.
   // These cover any method that's added later, and each exception says just what it adds.
   claim every pub method except [advance] { @now == old @now and @departures == old @departures }
