@@ -58,7 +58,7 @@ On a day with no stop, up to 40% wait a little longer than they were told, which
 
 ## Where the brief was silent
 
-- The lines close at 20:00. Everyone who's in one rides, even if a repair runs past closing.
+- The lines close at 20:00. Everyone who's in one rides, even if a repair runs past closing. If they're empty, the day ends then.
 - The plan counts on 18 of a train's 20 seats, since parties leave gaps. Its backlog is the all-day passes, the return line, and promises that their own slot can no longer carry. That takes the earliest spare seats, so raising the minimum never cancels a pass.
 - The front party of the return line boards first, then the walk-up minimum, then the merge, then single riders. The loader looks four parties down a line for one that fits. If none does, that train can give the walk-up line less than its minimum.
 - A party of five or six takes two neighboring rows.

@@ -52,8 +52,6 @@ pub type Day {
   claim @lines.is_sorted_by_entry()
   // Only the latest stop can still be under way.
   claim every at in 0..@stops.size - 1 { @stops[at].until <= @now }
-  // A day that's over isn't waiting for a repair.
-  claim not (@is_over() and @is_stopped())
   // Between minutes, nothing that the manager does takes away a pass, a place in a line or a ride.
   // These cover any method that's added later, and each exception says just what it adds.
   claim every pub method except [advance] { @now == old @now and @departures == old @departures }
@@ -78,7 +76,12 @@ pub fn Day.is_over(self) -> Bool {
 
 pub fn Day.reopens_at(self) -> Size { @stops.last()?.until else 0 }
 
-pub fn Day.is_stopped(self) -> Bool { @now < @reopens_at() }
+pub fn Day.is_stopped(self) -> Bool {
+  // A day that's over isn't waiting for a repair.
+  claim result == (not @is_over() and any stop in @stops { @now < stop.until })
+
+  @now < @reopens_at() and not @is_over()
+}
 
 pub fn Day.stop(edit self, fault: Fault) {
   claim if old (@is_stopped() or @is_over()) {
@@ -113,7 +116,7 @@ pub fn Day.outlook(self, settings: Settings) -> Outlook {
 
   Outlook {
     now: @now,
-    running_from: max(@now, @reopens_at()),
+    running_from: if @is_stopped() { @reopens_at() } else { @now },
     share: settings.share,
     in_return_line: headcount(@lines.returning),
   }
