@@ -90,6 +90,23 @@ test "each guest who came has a pass, is in a line, has ridden or walked away" {
   expect day.turned_away > 0 and came == holding + in_line + ridden + day.turned_away
 }
 
+test "a party of your own doesn't change who comes back for their slot, or when" {
+  var (alone, joined) = (Day(:quiet), Day(:quiet))
+  _ = joined.send_to_line(1, usual)
+  run(edit alone, 30)
+  run(edit joined, 30)
+  expect returns_of(alone).size > 20 and returns_of(joined) == returns_of(alone)
+}
+
+// When each party came to the return gate, and how large it was.
+fn returns_of(day: Day) -> List<(Int, Int)> {
+  visits = day.departures.flat_map(departure => departure.train.visits()) + day.lines.returning
+  visits
+    .filter(visit => visit.entry == :return_time)
+    .map(visit => (visit.joined_at, Int(visit.party.size)))
+    .sorted()
+}
+
 test "closed lines take nobody new" {
   var day = Day(:busy)
   run(edit day, 40, settings: Settings { has_single_line: false, is_issuing: false })
