@@ -57,6 +57,8 @@ pub type Day {
   claim every pub method except [advance] { @now == old @now and @departures == old @departures }
   claim every pub method except [advance, send_for_slot] { @book == old @book }
   claim every pub method except [advance, send_to_line] { @lines == old @lines }
+  // The crowd's habits go by its parties' numbers, so nothing that the manager does may shift them.
+  claim every pub method except [advance] { @parties_seen == old @parties_seen }
 
 spec fn Day.places_of(self, id: Int) -> Int {
   passes_of(@book.passes, id)

@@ -238,6 +238,12 @@ fn expect_everyone_rides(crowd: Crowd, moves: [Move]) {
   expect forgetful.all(party => party.id % 17 == 0 and not party.is_yours)
   expect notes.guests == headcount(riders) + day.turned_away + forgetful.sum(party => party.size)
 
+  // The crowd's parties are numbered as they arrive, whatever else has happened.
+  arrivals = List.filled_by(closing, now => crowd.arrivals(now)).flat_map(minute => copy minute)
+  for party in rode {
+    if not party.is_yours { expect arrivals.get(party.id - 1)?.size == party.size }
+  }
+
   // Nobody gets in early, and only a breakdown lets anyone in late.
   for visit in riders {
     slot = notes.slots.get(visit.party)
