@@ -39,7 +39,7 @@ pub fn Crowd.arrivals(self, now: Size) -> List<Arrival> {
 // Whether a party is at the return gate with its pass. Its habits are scrambled from its id.
 // `reopens_at` is when the latest stop ended, or is due to.
 pub fn has_come_back(pass: Pass, now: Int, reopens_at: Int) -> Bool {
-  id = pass.party.id
+  id = pass.party.id.abs()
   if pass.is_all_day { return now >= min(reopens_at + id * 37 % 80, closing - 1) }
   has_forgotten = id % 17 == 0 and not pass.party.is_yours
   not has_forgotten and now >= slot_start(pass.slot) + id * 7 % slot_minutes

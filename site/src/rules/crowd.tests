@@ -12,11 +12,11 @@ test "nobody arrives once the lines have closed" {
   expect Crowd.packed.arrivals(closing).is_empty()
 }
 
-test "your own party never forgets its slot" (id: u16) {
+test "your own party never forgets its slot" (id: i32) {
   expect has_come_back(Pass { party: Party { id, size: 2, is_yours: true }, slot: 1 }, 29, 0)
 }
 
-test "a party with an all-day pass waits for the repair, but not past closing" (id: u16) {
+test "a party with an all-day pass waits for the repair, but not past closing" (id: i32) {
   pass = Pass { party: Party { id, size: 2 }, slot: 1, is_all_day: true }
   expect not has_come_back(pass, 99, 100) and has_come_back(pass, 179, 100)
   expect has_come_back(pass, closing - 1, closing + 30)

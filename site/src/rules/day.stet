@@ -36,11 +36,12 @@ pub type Day {
   pub readonly signs: List<Int> = [],
   pub readonly turned_away: Int = 0,
   last_walk_up_wait: Size = 0,
-  parties_seen: Int = 0,
+  parties_seen: Size = 0,
+  parties_sent: Size = 0,
 }
   // All day long, a party is in one place at most: with a pass, in a line, or on one train.
   claim every id: Int {
-    @places_of(id) <= if id <= @parties_seen { 1 } else { 0 }
+    @places_of(id) <= if @has_given_out(id) { 1 } else { 0 }
   }
   // An all-day pass is good at the gate at this very minute, so none is left unused at closing.
   claim every pass in @book.passes {
@@ -59,6 +60,8 @@ pub type Day {
   claim every pub method except [advance, send_to_line] { @lines == old @lines }
   // The crowd's habits go by its parties' numbers, so nothing that the manager does may shift them.
   claim every pub method except [advance] { @parties_seen == old @parties_seen }
+
+spec fn Day.has_given_out(self, id: Int) -> Bool { -@parties_sent <= id <= @parties_seen }
 
 spec fn Day.places_of(self, id: Int) -> Int {
   passes_of(@book.passes, id)
@@ -294,7 +297,7 @@ pub fn Day.send_to_line(edit self, size: PartySize, settings: Settings) -> Party
   }
 
   if not @is_open() { return none }
-  party = @new_party(size, is_yours: true)
+  party = @your_new_party(size)
   posted = @posted_wait(settings)
   @lines.join(Visit { party, entry: :walk_up, joined_at: @now, posted })
   party
@@ -314,18 +317,24 @@ pub fn Day.send_for_slot(edit self, size: PartySize, settings: Settings) -> Part
   claim fit_from(old @book.passes.size, @book.passes, old @outlook(settings))
   claim spares_the_minimum(old @book.passes, @book.passes, settings)
 
-  party = @new_party(size, is_yours: true)
+  party = @your_new_party(size)
   _ = try @offer_slot(party, closing, settings)
   party
 }
 
-fn Day.new_party(edit self, size: PartySize, is_yours: Bool = false) -> Party {
+fn Day.new_party(edit self, size: PartySize) -> Party {
   @parties_seen += 1
-  Party { id: @parties_seen, size, is_yours }
+  Party { id: @parties_seen, size }
+}
+
+// The visitor's parties count down from -1, which leaves the crowd its own numbers.
+fn Day.your_new_party(edit self, size: PartySize) -> Party {
+  @parties_sent += 1
+  Party { id: -@parties_sent, size, is_yours: true }
 }
 
 fn Day.offer_slot(edit self, party: Party, latest: Int, settings: Settings) -> Slot? {
-  proved require party.id <= @parties_seen and @places_of(party.id) == 0
+  proved require @has_given_out(party.id) and @places_of(party.id) == 0
   claim if result is some(slot) {
     can_promise(old @book.passes, old @outlook(settings), slot, party.size)
   }
