@@ -12,6 +12,12 @@ test "the page fits a phone, a tablet and a laptop" {
   }
 }
 
+test "whatever has a tooltip can take the keyboard's focus" {
+  tab = open_paused()
+  expect tab.count(css("[data-tip]")) > 40
+  expect tab.count(css("[data-tip]:not(button):not([tabindex])")) == 0
+}
+
 test "nothing that's pressed at random breaks the page" {
   set_time_limit(120s)
   tab = open_paused()
