@@ -18,7 +18,7 @@ You take over at noon on a busy Saturday. A train of five rows of four leaves ev
 - **Send in a party of your own,** and follow it on its ticket.
 - **Play the day out,** and try it again from 10:00. Each crowd always brings the same guests, and the browser keeps your last 12 results. A reload loses the day in progress and the settings.
 
-P pauses, S skips 15 minutes, and ? opens the guide.
+P pauses, S skips 15 minutes, and ? opens the guide. Point at a chart for its figures, or Tab to it and use the arrow keys.
 
 ## The rules, and what's proved
 
@@ -68,4 +68,4 @@ On a day with no stop, up to 40% wait a little longer than they were told, which
 
 ## Stet's parts
 
-The page uses the look, icons, data_table, dialog, tabs, tooltips and shortcuts. It leaves out toasts, since all that it has to report is a state that should stay in view, such as a stop or a ticket. This kit has no part for charts, so those are SVG.
+The page uses the look, icons, data_table, dialog, tabs, tooltips, list_keys and shortcuts. It leaves out toasts, since all that it has to report is a state that should stay in view, such as a stop or a ticket. This kit has no part for charts, so those are SVG.

@@ -70,6 +70,3 @@
 .legend li::before { content: ""; width: 10px; height: 10px; border-radius: 3px; background: var(--tint) }
 
 .legend .stopped { --tint: #5a2f3c }
-
-.hover-band { fill: transparent }
-g:hover > .hover-band { fill: #ffffff30 }

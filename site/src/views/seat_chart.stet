@@ -1,12 +1,11 @@
 // A bar for each slot. Its seats that have left are solid, and those still to leave are dim.
-import markup
 import ../console
 import ../rules/capacity { SlotPlan }
 import ../rules/clock { Slot, slot_count, slot_minutes, slot_start, slot_text }
 import ../rules/party { Entry }
 import ../rules/report
 import ../rules/train { train_seats }
-import ./chart { DayChart }
+import ./chart { Band, DayChart }
 
 const slot_seats = slot_minutes * train_seats
 
@@ -27,15 +26,21 @@ data Piece { key use: Use, from: Int, seats: Int }
 pub view SeatChart() {
   live boarded = Entry.all.map(entry => report.boarded_by_slot(console.waits, entry))
   live plans = capacity.plan(console.day.book.passes, console.day.outlook(console.settings))
+  live bars = List.filled_by(slot_count, slot => stack(@boarded, slot, @plans[slot]))
+  live bands = List.filled_by(slot_count, slot => Band {
+    start: slot_start(slot),
+    minutes: slot_minutes,
+    tip: describe(slot, @bars[slot]),
+  })
 
   <section class="panel" id="seats">
     <hgroup>
       <h2>"Where the seats go"</h2>
       <p class="hint">"By 15-minute slot. Solid seats have left, and dim ones are planned."</p>
     </hgroup>
-    <DayChart label="Seats in each slot of the day" top={slot_seats}>
+    <DayChart name="seats" label="Seats in each slot of the day" top={slot_seats} bands={@bands}>
       for slot in 0..slot_count {
-        <Bar slot={slot} pieces={stack(@boarded, slot, @plans[slot])}/>
+        <Bar slot={slot} pieces={@bars[slot]}/>
       }
     </DayChart>
     <ul class="legend">
@@ -50,8 +55,7 @@ pub view SeatChart() {
 }
 
 view Bar(slot: Slot, pieces: List<Piece>) {
-  <g class="bar" data-tip={markup.attribute_text(describe(slot, pieces))}>
-    <rect class="hover-band" x={slot_start(slot)} width={slot_minutes} height={slot_seats}/>
+  <g class="bar">
     for piece in pieces {
       <rect
         class="piece {piece.use.tint}"

@@ -5,7 +5,7 @@ import ../rules/party { headcount }
 with test_tabs
 
 fn tip(tab: BrowserTab, slot: Slot) -> Text? {
-  tab.attribute(css("g.bar:nth-of-type({slot + 1})"), "data-tip")
+  tab.attribute(css("#seats .band[x='{slot * 15}']"), "data-tip")
 }
 
 fn height(tab: BrowserTab, slot: Slot, tint: Str) -> Int {

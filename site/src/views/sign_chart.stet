@@ -1,9 +1,8 @@
 // What the sign said all day, over the waits of the guests who joined the line on its word.
-import markup
 import ../console
 import ../rules/clock { closing, time_text }
 import ../rules/report { Tally }
-import ./chart { DayChart }
+import ./chart { Band, DayChart }
 
 const bar_minutes = 5
 
@@ -16,16 +15,25 @@ pub view SignChart() {
   live cohorts = walk_up_cohorts()
   live highest = max(@signs.max() else 1, @cohorts.map(cohort => cohort.tally.waited).max() else 1)
   live top = @highest.ceil_div(30) * 30
+  live bands = @cohorts.map(cohort => Band {
+    start: cohort.start,
+    minutes: bar_minutes,
+    tip: describe(cohort),
+  })
 
   <section class="panel" id="sign">
     <hgroup>
       <h2>"The sign against the real wait"</h2>
       <p class="hint">"Minutes in the walk-up line, by the time that guests joined it."</p>
     </hgroup>
-    <DayChart label="The posted and the real wait through the day" top={@top}>
+    <DayChart
+      name="sign"
+      label="The posted and the real wait through the day"
+      top={@top}
+      bands={@bands}
+    >
       for cohort in @cohorts {
-        <g class="cohort {tone(cohort)}" data-tip={markup.attribute_text(describe(cohort))}>
-          <rect class="hover-band" x={cohort.start} width={bar_minutes} height={@top}/>
+        <g class="cohort {tone(cohort)}">
           <rect
             class="waited"
             x={cohort.start}
