@@ -1,10 +1,12 @@
 // The day that's being played, the manager's settings, and the clock that moves them along.
+import storage
 import ./logbook
 import ./rules/crowd { Crowd }
-import ./rules/day { Day, Fault }
-import ./rules/party { Party, PartySize }
+import ./rules/day { Fault }
+import ./rules/party { PartySize }
 import ./rules/report
 import ./rules/settings { Settings }
+import ./rules/shift { Diary, Move, Shift }
 import ./rules/whereabouts
 
 pub table Speed | label: Str | minutes_a_second: F64 {
@@ -19,43 +21,51 @@ pub type OpenDialog = guide | new_day
 // A visitor takes over partway through the morning, so that there's something to see at once.
 const takeover_time = 120
 
-pub var day = morning()
-pub var settings = Settings {}
+// Each tab plays its own day. A failed save gets no notice, which would come back every minute.
+live saved = storage.slot("shift", morning(), area: :session, shows_notice: false)
+
+var shift = Shift(@saved.value)
 pub var speed = Speed.slow
 pub var dialog: OpenDialog? = none
-var is_paused = false
-var your_party: Party? = none
 
+// After a reload, the day waits where it was.
+var is_paused = @saved.found is not none
+
+pub live day = @shift.day
+pub live settings = @shift.settings
 pub live is_playing = not @is_paused and @dialog is none and not @day.is_over()
 pub live posted_wait = @day.posted_wait(@settings)
 pub live waits = report.waits_of(@day.departures)
 pub live tallies = report.tally_lines(@waits)
-pub live yours = if @your_party is some(party) { whereabouts.find(@day, party) } else { none }
+pub live yours = if @shift.your_party is some(party) { whereabouts.find(@day, party) } else { none }
 
-fn morning() -> Day {
-  var started = Day(:busy)
-  for _ in 0..takeover_time { started.advance(Settings {}) }
-  started
+fn morning() -> Diary {
+  Diary { crowd: :busy, moves: List.filled(takeover_time, Move.let_a_minute_pass) }
 }
 
 pub fn start_day(crowd: Crowd) {
-  @day = Day(crowd)
-  @your_party = none
+  @shift = Shift(Diary { crowd, moves: [:choose(@settings)] })
+  @saved.set(@shift.diary)
   @is_paused = false
   @dialog = none
 }
 
-pub fn choose(chosen: Settings) { @settings = chosen }
+fn make(move: Move) {
+  @shift.make(move)
+  @saved.set(@shift.diary)
+}
 
-pub fn stop(fault: Fault) { @day.stop(fault) }
+pub fn choose(chosen: Settings) { make(:choose(chosen)) }
 
-pub fn extend_stop(minutes: Size) { @day.extend_stop(minutes) }
+pub fn stop(fault: Fault) { make(:stop(fault)) }
 
-pub fn restart() { @day.restart() }
+pub fn extend_stop() { make(:extend_stop) }
 
-pub fn send_to_line(size: PartySize) { @your_party = @day.send_to_line(size, @settings) }
+pub fn restart() { make(:restart) }
 
-pub fn send_for_slot(size: PartySize) { @your_party = @day.send_for_slot(size, @settings) }
+pub fn send_to_line(size: PartySize) { make(:send_to_line(size)) }
+
+pub fn send_for_slot(size: PartySize) { make(:send_for_slot(size)) }
 
 pub fn show_dialog(shown: OpenDialog?) { @dialog = shown }
 
@@ -63,17 +73,18 @@ pub fn toggle_pause() { @is_paused = not @is_paused }
 
 pub fn set_speed(chosen: Speed) { @speed = chosen }
 
+// Plays that many minutes, or as many as the day has left.
 pub fn advance(minutes: Int) {
   for _ in 0..minutes {
-    if @day.is_over() { return }
-    @day.advance(@settings)
-    if @day.is_over() { logbook.record(@day, @settings) }
+    if @shift.day.is_over() { break }
+    @shift.make(:let_a_minute_pass)
+    if @shift.day.is_over() { logbook.record(@shift.day, @shift.settings) }
   }
+
+  @saved.set(@shift.diary)
 }
 
-pub fn run_to_close() {
-  while not @day.is_over() { advance(1) }
-}
+pub fn run_to_close() { advance(Int.max_value()) }
 
 task keep_time {
   run while @is_playing

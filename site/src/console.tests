@@ -1,4 +1,4 @@
-import test_tabs { BrowserTab, css }
+import test_tabs { BrowserTab, css, open_tab }
 import ./helpers { clock_of, open_paused, skip }
 
 with test_tabs
@@ -15,41 +15,59 @@ test "a reload keeps the day, the settings and your ticket" {
   expect tab.texts(css(".ticket .headline")) == ["317 ahead of you"]
 }
 
-table Control | label: Str {
-  skip        | "Skip 15 min"
-  fault       | "Stuck restraint, 25 min"
-  overrun     | "Needs 15 min more"
-  restart     | "Restart now"
-  merge       | "Take turns"
-  method      | "Last rider's wait"
-  singles     | "Open the single-rider line"
-  stand       | "Stand in line"
-  take_slot   | "Take …"
-}
-
-fn use(tab: BrowserTab, control: Control) {
-  // The button that takes a slot is named after it.
-  offer = tab.texts(css(".ways-in button:last-child")).join("")
-  label = if control == :take_slot { offer[..] } else { control.label }
-  if tab.is_enabled(label) { tab.click(label) }
-}
-
-test "whatever the manager has done, a reload shows the same page" (
-  is_new_day: Bool,
-  controls: List<Control>,
-) {
-  set_time_limit(120s)
-  tab = open_paused()
-  if is_new_day {
-    tab.type("Walk-up minimum", "5")
-    tab.click("New day")
-    tab.click("Holiday crush")
-    tab.click("Pause")
-  }
-
-  for control in controls.first_items(12) { use(tab, control) }
+fn click_and_reload(tab: BrowserTab, label: Str) {
+  tab.click(label)
   before = tab.screen()
   tab.reload()
-  if tab.is_visible("Pause") { tab.click("Pause") }
   expect tab.screen() == before
+}
+
+test "whichever control was pressed last, a reload shows the same page" {
+  set_time_limit(120s)
+  tab = open_paused()
+  for label in [
+    "Take 13:00–13:15",
+    "Stuck restraint, 25 min",
+    "Needs 15 min more",
+    "Take turns",
+    "Skip 15 min",
+    "Restart now",
+    "Last rider's wait",
+    "Open the single-rider line",
+  ] {
+    click_and_reload(tab, label)
+  }
+
+  tab.click("New day")
+  tab.click("Holiday crush")
+  click_and_reload(tab, "Pause")
+  click_and_reload(tab, "Stand in line")
+}
+
+test "a reload doesn't list a finished day again" {
+  tab = open_paused()
+  tab.click("Run to close")
+  tab.reload()
+  tab.click("Look back over the day")
+  tab.click("Past days")
+  expect tab.texts(css("tbody td:first-child")) == ["1"]
+}
+
+test "another tab has a day of its own" {
+  first = open_paused()
+  skip(first, 15)
+  second = open_tab("/")
+  expect clock_of(second) == "12:00"
+  second.click("Lift motor, 50 min")
+  first.reload()
+  expect clock_of(first) == "12:15" and first.is_visible("Running")
+}
+
+test "the day starts at noon and plays on, even if its diary can't be read or saved" {
+  tab = open_paused()
+  tab.store(:session, "shift", "[oops")
+  tab.reload()
+  tab.set_storage_full(true)
+  skip(tab, 15)
+  expect clock_of(tab) == "12:15"
 }

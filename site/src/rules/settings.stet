@@ -1,4 +1,5 @@
 // What the manager has chosen. A change applies from the next minute on.
+import json { Json }
 import ./sign { Method }
 import ./station { Merge, Share }
 
@@ -13,3 +14,5 @@ pub data Settings {
   method: Method = :forecast,
   padding: Padding = 0,
 }
+
+pub Settings is Json

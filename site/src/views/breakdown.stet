@@ -5,8 +5,7 @@ import ../rules/day { Fault }
 import ../rules/party { headcount }
 import ../rules/pass { all_day_seats }
 import ../rules/report { guests_in }
-
-const overrun_minutes = 15
+import ../rules/shift { overrun_minutes }
 
 pub view BreakdownPanel() {
   live is_stopped = console.day.is_stopped()
@@ -37,11 +36,7 @@ pub view BreakdownPanel() {
       }
     </div>
     <div class="repair">
-      <button
-        class="small"
-        disabled={not @is_stopped}
-        on.click={console.extend_stop(overrun_minutes)}
-      >
+      <button class="small" disabled={not @is_stopped} on.click={console.extend_stop()}>
         "Needs {overrun_minutes} min more"
       </button>
       <button class="small" disabled={not @is_stopped} on.click={console.restart()}>

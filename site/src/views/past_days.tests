@@ -16,6 +16,7 @@ test "a finished day is listed with its figures, even after a reload" {
   tab.click("Take turns")
   finish(tab)
   tab.reload()
+  tab.click("Look back over the day")
   tab.click("Past days")
   guests = guests_of(day)
   walk_ups = guests.filter(guest => guest.entry == :walk_up)
