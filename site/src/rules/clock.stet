@@ -14,6 +14,11 @@ pub fn slot_start(slot: Slot) -> Int { slot * slot_minutes }
 
 pub fn slot_end(slot: Slot) -> Int { (slot + 1) * slot_minutes }
 
+// The rules for passes go by these two, so each minute of the day has to be in its own slot alone.
+pub proof fn slots_divide_the_day(slot: Slot, time: Size) {
+  claim (slot_start(slot) <= time < slot_end(slot)) == (time / slot_minutes == slot)
+}
+
 pub fn time_text(time: Int) -> Text {
   "{((opening_hour + time / 60) % 24).zero_pad(2)}:{(time % 60).zero_pad(2)}"
 }

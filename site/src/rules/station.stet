@@ -91,9 +91,9 @@ fn board_next(edit line: List<Visit>, edit train: Train) -> Int {
   visit.party.size
 }
 
-// Nobody within reach of the front fits in the seats that are left.
+// None of the first four parties fits in the seats that are left.
 spec fn is_stuck(line: [Visit], train: Train) -> Bool {
-  every at in 0..min(reach, line.size) { not train.has_room_for(line[at].party.size) }
+  every at in 0..min(4, line.size) { not train.has_room_for(line[at].party.size) }
 }
 
 fn board_share(edit line: List<Visit>, edit train: Train, share: Share) {

@@ -17,9 +17,17 @@ pub fn Seating.seats_in(self, row: Int) -> Seats {
 
 pub type Train { pub readonly seatings: List<Seating> }
   // No row is overfilled.
-  claim every row in 0..row_count { @seatings.sum(seating => seating.seats_in(row)) <= row_seats }
+  claim every row in 0..row_count { @guests_in(row) <= row_seats }
   // Everyone in a party has a seat, in a row that this train has.
   claim every seating in @seatings { is_whole(seating) }
+
+// This counts for itself, so that a slip in `seats_in` can't hide an overfilled row.
+spec fn Train.guests_in(self, row: Int) -> Int {
+  @seatings.sum(
+    seating => (if seating.row == row { seating.in_row } else { 0 })
+      + (if seating.row + 1 == row { seating.behind } else { 0 })
+  )
+}
 
 spec fn is_whole(seating: Seating) -> Bool {
   seating.in_row + seating.behind == seating.visit.party.size
@@ -66,6 +74,16 @@ fn Train.row_for(self, size: PartySize) -> Row? {
 pub fn Train.has_room_for(self, size: PartySize) -> Bool {
   // Any two parties fit on one train, however large they are.
   claim if @seatings.size <= 1 { result }
+
+  // Nobody is turned away from a row that holds all of their party, or from two empty rows
+  // together.
+  claim every row in 0..row_count {
+    if @guests_in(row) + size <= row_seats { result }
+  }
+
+  claim every row in 1..row_count {
+    if @guests_in(row - 1) == 0 and @guests_in(row) == 0 { result }
+  }
 
   @row_for(size) is not none
 }
