@@ -172,6 +172,13 @@ spec fn Day.is_serving(self, visit: Visit) -> Bool {
     or (@departures.last() is some(last) and last.train.visits().has(visit))
 }
 
+// Whether the party at the front of `line`, if it has one, is on the train that has just left.
+spec fn Day.has_boarded_front_of(self, line: [Visit]) -> Bool {
+  if line.first() is some(front) {
+    @departures.last() is some(last) and last.train.visits().has(front)
+  }
+}
+
 // The guests in the return line, and those who have just boarded from it if a train `has_left`.
 spec fn Day.returning_before_boarding(self, has_left: Bool) -> Int {
   returning_guests(@lines.everyone())
@@ -218,6 +225,14 @@ pub fn Day.advance(edit self, settings: Settings) {
       and @departures == old @departures + [last]
   }
 
+  // Nobody gets ahead of those at the front of the two main lines, who have the next train.
+  claim if old (@is_over() or @is_stopped()) {
+    @lines.walk_up.starts_with(old @lines.walk_up)
+      and @lines.returning.starts_with(old @lines.returning)
+  } else {
+    @has_boarded_front_of(old @lines.walk_up) and @has_boarded_front_of(old @lines.returning)
+  }
+
   // The train is loaded, and the sign is set, as the manager chose. Guests are told what it says.
   claim before Lines.load(_, share, merge) { share == settings.share and merge == settings.merge }
   claim if not old @is_over() { @signs == old @signs + [old @posted_wait(settings)] }
@@ -257,6 +272,7 @@ fn Day.receive_crowd(edit self, posted: Int, settings: Settings) {
   claim fit_from(old @book.passes.size, @book.passes, old @outlook(settings))
   claim spares_the_minimum(old @book.passes, @book.passes, settings)
   claim every visit in @lines.walk_up { (old @lines.walk_up).has(visit) or visit.posted == posted }
+  claim @lines.walk_up.starts_with(old @lines.walk_up)
   claim @lines.returning == old @lines.returning
   claim every visit in old @lines.everyone() { @lines.everyone().has(visit) }
 
@@ -268,6 +284,7 @@ fn Day.receive(edit self, arrival: Arrival, posted: Int, settings: Settings) {
   claim fit_from(old @book.passes.size, @book.passes, old @outlook(settings))
   claim spares_the_minimum(old @book.passes, @book.passes, settings)
   claim every visit in @lines.walk_up { (old @lines.walk_up).has(visit) or visit.posted == posted }
+  claim @lines.walk_up.starts_with(old @lines.walk_up)
   claim @lines.returning == old @lines.returning
   claim every visit in old @lines.everyone() { @lines.everyone().has(visit) }
 
@@ -363,6 +380,7 @@ fn Day.run_return_gate(edit self) {
     @now + 1 < if pass.is_all_day { closing } else { slot_end(pass.slot) }
   }
 
+  claim @lines.walk_up == old @lines.walk_up and @lines.returning.starts_with(old @lines.returning)
   claim are_held(@book.passes, old @book.passes)
   claim every slot: Slot {
     booked_in(@book.passes, slot) <= booked_in(old @book.passes, slot)
@@ -393,6 +411,7 @@ fn Day.dispatch(edit self, settings: Settings) {
     and last.time == @now
     and @departures == old @departures + [last]
   claim any Lines.load(_, _, _) returned loaded { @departures.last()?.train == loaded }
+  claim @has_boarded_front_of(old @lines.walk_up) and @has_boarded_front_of(old @lines.returning)
   claim @returning_before_boarding(true) == returning_guests(old @lines.everyone())
   claim every visit in old @lines.everyone() { @is_serving(visit) }
 
