@@ -8,6 +8,13 @@ It's written in Stet, whose pages are experimental, and has been tried only in C
     stet prove
     stet test
 
+## Open questions for the owner
+
+1. **Is the walk-up minimum owed on every train, or on average?** A train gives less if none of the first four parties fits. On Summer Saturday, from 11:00 to 18:20, that never happens at a minimum of 8. At 14 it happens on about one train in five, with as few as 9 seats, though the average is 14.8. The loader could look further down the line, at the cost of more overtaking.
+2. **Should the sign lean high, so that it's seldom beaten?** It's a best guess, and the margin is left to the manager. At a minimum of 14 up to 40% wait a few minutes longer than told, and after a long stop at a minimum of 4 a few wait 21 minutes longer. A built-in margin would turn more guests away.
+3. **Should the rush at opening read one sign?** The sign changes once a minute, so the last of them can wait 12 minutes longer than told. It could change after each party.
+4. **Should a day in progress outlast its tab?** It's kept through a reload, and lost when the tab is closed. Keeping it longer means that two tabs share one day.
+
 ## Using it
 
 You take over at noon on a busy Saturday. A train of five rows of four leaves every minute.
@@ -26,11 +33,11 @@ The rules are in site/src/rules/. Beside that folder are the state (console.stet
 
 - **A party rides on one train.** All day long, a party is in one place at most: with a pass, in a line, or on a single train with a seat for every member. The only way out of a line is onto a train, and the day isn't over until the lines are empty. (day.stet, station.stet, train.stet)
 - **No row is overfilled.** (train.stet)
-- **The parties at the front of the walk-up and return lines always get the next train,** however large they are. (station.stet)
-- **A slot that's missed through a breakdown stays valid all day.** If the ride is stopped for any minute of an unused pass's slot, the pass is valid until closing. Its party has joined the return line by then, and keeps the pass until it does. No other pass is lost before its slot ends. (day.stet, book.stet, pass.stet)
+- **The parties at the front of the walk-up and return lines always get the next train,** however large they are. (day.stet, station.stet)
+- **A slot that's missed through a breakdown stays valid all day.** If the ride is stopped for any minute of an unused pass's slot, the pass is valid until closing. Its party has joined the return line by then, and keeps the pass until it does. No other pass is lost before its slot ends, or counts as a promise after that. (day.stet, book.stet, pass.stet)
 - **Nothing that the manager does between minutes costs anyone a pass or a place in line.** Stopping, extending and restarting change neither, and sending in a party adds only that party. (day.stet)
 - **New slots come only from what's left.** Each pass that's handed out, to the crowd or to your own party, fits beside the existing promises, the return line and the minimum in the settings: within its slot, between now and then, and over the rest of the day, with no seats counted before the repair is due to end. No slot gains a promise of the walk-up line's seats, or any promise while return times are paused. Your party gets the slot that it was offered. (day.stet, promises.stet, capacity.stet)
-- **The settings reach the trains and the sign.** A train leaves in each minute that the ride runs, loaded with the chosen minimum and merge. Before the merge shares out any seats, the walk-up line has had its minimum, or none of its first four parties fits. The sign is the chosen estimate plus the margin, rounded up, and it's what each walk-up guest is told. (day.stet, station.stet, sign.stet)
+- **The settings reach the trains and the sign.** A train leaves in each minute that the ride runs, loaded with the chosen minimum and merge. Before the merge shares out any seats, the walk-up line has had its minimum, or none of its first four parties fits. A party always fits a row with room for all of it, or two empty rows together. The sign is the chosen estimate plus the margin, rounded up, and it's what each walk-up guest is told. (day.stet, station.stet, train.stet, sign.stet)
 
 The proofs stop at `Day`, the simulated day. They cover whatever settings it's given, and say nothing about what the page draws.
 
@@ -38,9 +45,10 @@ The proofs stop at `Day`, the simulated day. They cover whatever settings it's g
 
 - That the page gives the day the settings that are on the desk, and the page's controls, figures, tables and drawings.
 - That every seat that can safely be promised is offered, against a slow model.
-- How each merge shares out its seats, which parties fit a gap, and that each line keeps its order.
+- How each merge shares out its seats, when five or six fit rows that are partly taken, and that each line keeps its order behind its front party.
 - That a day comes to an end with every guest accounted for, and that nobody gets in before their slot, or after it without a breakdown. The test follows every party through whole days of random stops, settings and parties of your own.
-- The crowd, the last rider's wait, and the forecast.
+- That a reload brings back the same day.
+- The crowd, the last rider's wait, and the forecast. Your own parties don't change who comes, or their habits.
 
 ### How good the forecast is
 
@@ -53,6 +61,8 @@ It's an estimate. The tests play whole days with each crowd, minimum and merge, 
 | A 50-minute stop at 12:00, 15:07 or 18:20, for those who join once it has begun | 7, 13 and 4 min | 0 to 11 min |
 | Any stop at 19:00, 19:15, 19:30 or 19:45, likewise, tried with a minimum of 4, 8 or 14 | 5 min | From 2 min below to 6 min above, or 10 at a minimum of 4 |
 | Return times paused, tried with Returns first and a minimum of 4 or 14 | 5 min, or 12 for the rush at opening, who all read one sign | 0 to 3 min |
+
+These are the worst cases of just those days, and not bounds for others. One extra guest can move them by several minutes, and a 50-minute stop at 13:00 or 15:40 reaches 21 minutes on Holiday crush at a minimum of 4.
 
 On a day with no stop, up to 40% wait a little longer than they were told, which is at a minimum of 14. A low minimum with Returns first errs the other way, and on Holiday crush about half board more than ten minutes early. The forecast can't foresee a stop, a repair that runs over or a change of settings, so there's no limit for those who are already in line then.
 
