@@ -23,7 +23,7 @@ You take over at noon on a busy Saturday. A train of five rows of four leaves ev
 - **Set the merge:** the walk-up line's minimum seats, who gets the rest, and whether return times and the single-rider line are open.
 - **Set the sign** to a forecast or to the last rider's wait, with a safety margin if you like.
 - **Send in a party of your own,** and follow it on its ticket.
-- **Play the day out,** and try it again from 10:00. Each crowd always brings the same guests, and the browser keeps your last 12 results. A reload brings back the tab's day and settings, paused, unless the browser's storage is full. A new tab starts afresh at noon.
+- **Play the day out,** and try it again from 10:00. Each crowd always brings the same guests, and the browser keeps your last 12 results. A reload brings back the tab's day and settings, paused. If the browser's storage is full, they're as they were last saved. A new tab starts afresh at noon.
 
 P pauses, S skips 15 minutes, and ? opens the guide. Point at a chart for its figures, or Tab to it and use the arrow keys.
 
