@@ -8,24 +8,30 @@ It's written in Stet, whose pages are experimental, and has been tried only in C
     stet prove
     stet test
 
-## Open questions for the owner
-
-1. **Is the walk-up minimum owed on every train, or on average?** A train gives less if none of the first four parties fits. On Summer Saturday, from 11:00 to 18:20, that never happens at a minimum of 8. At 14 it happens on about one train in five, with as few as 9 seats, though the average is 14.8. The loader could look further down the line, at the cost of more overtaking.
-2. **Should the sign lean high, so that it's seldom beaten?** It's a best guess, and the margin is left to the manager. At a minimum of 14 up to 40% wait a few minutes longer than told, and after a long stop at a minimum of 4 a few wait 21 minutes longer. A built-in margin would turn more guests away.
-3. **Should the rush at opening read one sign?** The sign changes once a minute, so the last of them can wait 12 minutes longer than told. It could change after each party.
-4. **Should a day in progress outlast its tab?** It's kept through a reload, and lost when the tab is closed. Keeping it longer means that two tabs share one day.
-
 ## Using it
 
 You take over at noon on a busy Saturday. A train of five rows of four leaves every minute.
 
 - **Press a red button** to stop the ride. Missed slots turn pink, and use up the afternoon's free ones. A repair can run over or end early.
+- **Clear the lines** during a stop, to send guests off with passes and shut the entrances.
 - **Set the merge:** the walk-up line's minimum seats, who gets the rest, and whether return times and the single-rider line are open.
 - **Set the sign** to a forecast or to the last rider's wait, with a safety margin if you like.
 - **Send in a party of your own,** and follow it on its ticket.
-- **Play the day out,** and try it again from 10:00. Each crowd always brings the same guests, and the browser keeps your last 12 results. A reload brings back the tab's day and settings, paused. If the browser's storage is full, they're as they were last saved. A new tab starts afresh at noon.
+- **Play the day out,** and try it again from 10:00. Each crowd always brings the same guests, and the browser keeps your last 12 results. A reload brings back the tab's day and settings, paused. If the browser's storage is full, they're as they were last saved. A day ends with its tab, and a new tab starts afresh at noon.
 
 P pauses, S skips 15 minutes, and ? opens the guide. Point at a chart for its figures, or Tab to it and use the arrow keys.
+
+## Clearing the lines
+
+It works while the ride is stopped and before 20:00, as often as you like. The page says beforehand how many guests would get a pass, and how many would stay.
+
+1. Every party in the return line leaves it with an all-day pass, even if return times are paused or all gone, and counts once in the backlog.
+2. The walk-up and single-rider parties are then taken together, longest standing first. Ties go to the walk-up line, and then by place in line. Each takes the return time that the kiosk would offer it just then, however late. If there's none it keeps its place and its waiting time, and those behind it are still tried.
+3. The walk-up and single-rider entrances shut until this stop ends, and the sign posts no wait. An arriving party takes a return time if it's near enough, or else walks away. The return gate stays open.
+
+Those who were sent out come back like any other holders, but never forget. They ride as return riders, with their wait counted from when they rejoined, and have no part in the sign's score. Restarting takes no pass back.
+
+"Sent out with a pass" counts guests each time, with the average minutes that they had stood. "Hours in line" is all the time that guests stood in any line, counted when they board or are sent out, to the nearest hour. Days that were saved before these existed show "–".
 
 ## The rules, and what's proved
 
@@ -70,11 +76,12 @@ On a day with no stop, up to 40% wait a little longer than they were told, which
 
 - The lines close at 20:00. Everyone who's in one rides, even if a repair runs past closing. If they're empty, the day ends then.
 - The plan counts on 18 of a train's 20 seats, since parties leave gaps. Its backlog is the all-day passes, the return line, and promises that their own slot can no longer carry. That takes the earliest spare seats, so raising the minimum never cancels a pass.
-- The front party of the return line boards first, then the walk-up minimum, then the merge, then single riders. The loader looks four parties down a line for one that fits. If none does, that train can give the walk-up line less than its minimum.
+- The front party of the return line boards first, then the walk-up minimum, then the merge, then single riders. The loader looks four parties down a line for one that fits. If none does, that train can give the walk-up line less than its minimum, as about one in five does at a minimum of 14.
 - A party of five or six takes two neighboring rows.
-- Guests walk away if the sign is too high for them, but never leave a line. About one party in 17 forgets its slot, which then lapses. All who have an all-day pass come back.
+- Guests walk away if the sign is too high for them, but never leave a line by themselves. About one party in 17 forgets its slot, which then lapses. All who have an all-day pass come back.
 - The forecast expects the return times that are still on offer to be taken, unless they're paused. It expects those with all-day passes back within an hour of the repair, and by closing at the latest.
-- The sign rounds up to five minutes. It was *fair* to a guest who waited no longer than it said, and at most ten minutes less.
+- A stop that's called off in the minute that it began is forgotten, unless its lines were cleared. Then it counts as a repair that has just ended, so those with all-day passes drift back, and don't all return at once.
+- The sign has no built-in margin, and changes once a minute, so the whole rush at opening reads one sign. It rounds up to five minutes. It was *fair* to a guest who waited no longer than it said, and at most ten minutes less.
 
 ## Stet's parts
 
