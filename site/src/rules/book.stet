@@ -1,7 +1,7 @@
 // The book of return times that have been handed out and not yet used.
 import ./capacity { Outlook, can_promise, plan }
-import ./clock { Slot, closing, slot_end, slot_start }
-import ./party { Party, PartySize }
+import ./clock { Slot, closing, slot_end, slot_minutes, slot_start }
+import ./party { Party, PartySize, Visit }
 import ./pass { Pass, passes_of }
 
 // Only the functions here can add a pass, change one or take one away.
@@ -17,18 +17,37 @@ pub fn Book.next_slot(self, size: PartySize, outlook: Outlook) -> Slot? {
 }
 
 // Gives a party the next slot, unless there's none that starts by `latest`.
-pub fn Book.issue(edit self, party: Party, outlook: Outlook, latest: Int) -> Slot? {
+pub fn Book.issue(
+  edit self,
+  party: Party,
+  outlook: Outlook,
+  latest: Int,
+  is_sent_out: Bool = false,
+) -> Slot? {
   claim if result is some(slot) {
     can_promise(old @passes, outlook, slot, party.size)
-      and @passes == old @passes + [Pass { party, slot }]
+      and @passes == old @passes + [Pass { party, slot, is_sent_out }]
   } else {
     @passes == old @passes
   }
 
   slot = try @next_slot(party.size, outlook)
   if slot_start(slot) > latest { return none }
-  @passes.push(Pass { party, slot })
+  @passes.push(Pass { party, slot, is_sent_out })
   slot
+}
+
+// Gives each party that's sent out of the return line a pass that's good from now until closing.
+pub fn Book.issue_all_day(edit self, line: [Visit], now: Size) {
+  require now < closing
+
+  slot = now / slot_minutes
+  @passes.append(line.map(visit => Pass {
+    party: visit.party,
+    slot,
+    is_all_day: true,
+    is_sent_out: true,
+  }))
 }
 
 // Takes the passes of those who have come to the gate, if they're valid.

@@ -41,6 +41,6 @@ pub fn Crowd.arrivals(self, now: Size) -> List<Arrival> {
 pub fn has_come_back(pass: Pass, now: Int, reopens_at: Int) -> Bool {
   id = pass.party.id.abs()
   if pass.is_all_day { return now >= min(reopens_at + id * 37 % 80, closing - 1) }
-  has_forgotten = id % 17 == 0 and not pass.party.is_yours
+  has_forgotten = id % 17 == 0 and not pass.party.is_yours and not pass.is_sent_out
   not has_forgotten and now >= slot_start(pass.slot) + id * 7 % slot_minutes
 }

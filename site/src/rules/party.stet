@@ -7,7 +7,8 @@ pub type PartySize = Int where 1 <= it <= largest_party
 // `is_yours` marks a party that the person at the console sent in.
 pub data Party { id: Int, size: PartySize, is_yours: Bool = false }
 
-// How a party got into a line. An all-day pass is a return time that a breakdown ran into.
+// How a party got into a line. An all-day pass is a return time that a breakdown ran into, or a
+// place in the return line that was cleared.
 pub type Entry = walk_up | return_time | all_day | single
 
 // A party in a line. `posted` is the wait that the sign showed as it joined.
