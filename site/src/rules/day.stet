@@ -1,6 +1,7 @@
 // A simulated day at the ride, a minute at a time. One train leaves in each minute that it runs.
 import ./book { Book }
 import ./capacity { Outlook, booked_in, can_promise }
+import ./clearing { Clearing, clear }
 import ./clock { Slot, closing, slot_end, slot_start }
 import ./crowd { Arrival, Crowd, has_come_back }
 import ./party { Entry, Party, PartySize, Visit, headcount, returning_guests, visits_of }
@@ -20,12 +21,15 @@ pub table Fault | label: Str        | repair_minutes: Size {
   lift          | "Lift motor"      | 50
 }
 
-pub data Stop { fault: Fault, from: Size, until: Size }
+pub data Stop { fault: Fault, from: Size, until: Size, is_cleared: Bool = false }
 
 pub data Departure { time: Size, train: Train }
 
-// `signs` has the wait that was posted in each minute so far, and `turned_away` counts the guests
-// who took no return time and wouldn't stand for that long.
+// A party that left its line with a pass, when the lines were cleared.
+pub data SentOut { time: Size, visit: Visit }
+
+// `signs` has the wait that was posted in each minute so far, or none if the entrances were shut.
+// `turned_away` counts the guests who took no return time, and wouldn't or couldn't stand in line.
 pub type Day {
   pub readonly crowd: Crowd,
   pub readonly now: Size = 0,
@@ -33,7 +37,8 @@ pub type Day {
   pub readonly lines: Lines = Lines {},
   pub readonly stops: List<Stop> = [],
   pub readonly departures: List<Departure> = [],
-  pub readonly signs: List<Int> = [],
+  pub readonly sent_out: List<SentOut> = [],
+  pub readonly signs: List<Int?> = [],
   pub readonly turned_away: Int = 0,
   last_walk_up_wait: Size = 0,
   parties_seen: Size = 0,
@@ -53,11 +58,12 @@ pub type Day {
   claim @lines.is_sorted_by_entry()
   // Only the latest stop can still be under way.
   claim every at in 0..@stops.size - 1 { @stops[at].until <= @now }
-  // Between minutes, nothing that the manager does takes away a pass, a place in a line or a ride.
-  // These cover any method that's added later, and each exception says just what it adds.
+  // Between minutes, nothing that the manager does takes away a pass or a ride, and only a clearing
+  // takes a place in a line. These cover any method that's added later, and each exception says
+  // just what it changes.
   claim every pub method except [advance] { @now == old @now and @departures == old @departures }
-  claim every pub method except [advance, send_for_slot] { @book == old @book }
-  claim every pub method except [advance, send_to_line] { @lines == old @lines }
+  claim every pub method except [advance, send_for_slot, clear_lines] { @book == old @book }
+  claim every pub method except [advance, send_to_line, clear_lines] { @lines == old @lines }
   // The crowd's habits go by its parties' numbers, so nothing that the manager does may shift them.
   claim every pub method except [advance] { @parties_seen == old @parties_seen }
 
@@ -88,6 +94,13 @@ pub fn Day.is_stopped(self) -> Bool {
   @now < @reopens_at() and not @is_over()
 }
 
+// Whether a clearing has shut the walk-up and single-rider entrances for the rest of this stop.
+pub fn Day.is_shut(self) -> Bool {
+  @is_stopped() and @stops.last() is some(stop) and stop.is_cleared
+}
+
+pub fn Day.can_join_line(self) -> Bool { @is_open() and not @is_shut() }
+
 pub fn Day.stop(edit self, fault: Fault) {
   claim if old (@is_stopped() or @is_over()) {
     @stops == old @stops
@@ -105,13 +118,30 @@ pub fn Day.extend_stop(edit self, minutes: Size) {
   if @is_stopped() and edit @stops.last() is some(stop) { stop.until += minutes }
 }
 
-// A stop that's called off in the minute that it began has held no train, so it's forgotten.
+// A stop that's called off in the minute that it began has held no train, so it's forgotten. One
+// that was cleared is kept, since those who were sent out time their return from its end.
 pub fn Day.restart(edit self) {
   claim not @is_stopped()
 
   if not @is_stopped() { return }
   stop = @stops.pop() else panic("a stopped ride has a stop")
-  if stop.from < @now { @stops.push(Stop { ..stop, until: @now }) }
+  if stop.from < @now or stop.is_cleared { @stops.push(Stop { ..stop, until: @now }) }
+}
+
+// What clearing the lines would do just now, or none if they can't be cleared.
+pub fn Day.clearing(self, settings: Settings) -> Clearing? {
+  if not (@is_stopped() and @is_open()) { return none }
+  clear(@book, @lines, @outlook(settings), settings)
+}
+
+pub fn Day.clear_lines(edit self, settings: Settings) {
+  cleared = @clearing(settings) else return
+  now = @now
+  @sent_out.append(cleared.sent_out.map(visit => SentOut { time: now, visit }))
+  @book = cleared.book
+  @lines = cleared.lines
+  edit stop = @stops.last() else panic("a stopped ride has a stop")
+  stop.is_cleared = true
 }
 
 pub fn Day.outlook(self, settings: Settings) -> Outlook {
@@ -149,6 +179,11 @@ pub fn Day.posted_wait(self, settings: Settings) -> Int {
   }
 
   sign.posted_wait(estimate, settings.padding)
+}
+
+// The sign shows no wait while the entrances are shut.
+pub fn Day.sign(self, settings: Settings) -> Int? {
+  if @is_shut() { none } else { @posted_wait(settings) }
 }
 
 pub fn Day.next_slot(self, size: PartySize, settings: Settings) -> Slot? {
@@ -235,8 +270,8 @@ pub fn Day.advance(edit self, settings: Settings) {
 
   // The train is loaded, and the sign is set, as the manager chose. Guests are told what it says.
   claim before Lines.load(_, share, merge) { share == settings.share and merge == settings.merge }
-  claim if not old @is_over() { @signs == old @signs + [old @posted_wait(settings)] }
-  claim before Day.receive_crowd(_, told, _) { told == old @posted_wait(settings) }
+  claim if not old @is_over() { @signs == old @signs + [old @sign(settings)] }
+  claim before Day.receive_crowd(_, told, _) { told == old @sign(settings) }
   claim before Lines.join(_, visit) {
     visit.joined_at == old @now
       and if visit.entry == :single {
@@ -250,7 +285,7 @@ pub fn Day.advance(edit self, settings: Settings) {
   claim @stops == old @stops
 
   if @is_over() { return }
-  posted = @posted_wait(settings)
+  posted = @sign(settings)
   @signs.push(posted)
   @run_return_gate()
   spec (kept, outlook_at_gate) = (@book.passes.size, @outlook(settings))
@@ -267,11 +302,11 @@ pub fn Day.advance(edit self, settings: Settings) {
   prove adds_only_what_fits(old @book.passes, @book.passes, outlook_at_gate)
 }
 
-fn Day.receive_crowd(edit self, posted: Int, settings: Settings) {
+fn Day.receive_crowd(edit self, posted: Int?, settings: Settings) {
   claim @book.passes.starts_with(old @book.passes)
   claim fit_from(old @book.passes.size, @book.passes, old @outlook(settings))
   claim spares_the_minimum(old @book.passes, @book.passes, settings)
-  claim every visit in @lines.walk_up { (old @lines.walk_up).has(visit) or visit.posted == posted }
+  claim every visit in @lines.walk_up { (old @lines.walk_up).has(visit) or posted == visit.posted }
   claim @lines.walk_up.starts_with(old @lines.walk_up)
   claim @lines.returning == old @lines.returning
   claim every visit in old @lines.everyone() { @lines.everyone().has(visit) }
@@ -279,32 +314,33 @@ fn Day.receive_crowd(edit self, posted: Int, settings: Settings) {
   for arrival in @crowd.arrivals(@now) { @receive(arrival, posted, settings) }
 }
 
-fn Day.receive(edit self, arrival: Arrival, posted: Int, settings: Settings) {
+fn Day.receive(edit self, arrival: Arrival, posted: Int?, settings: Settings) {
   claim @book.passes.starts_with(old @book.passes)
   claim fit_from(old @book.passes.size, @book.passes, old @outlook(settings))
   claim spares_the_minimum(old @book.passes, @book.passes, settings)
-  claim every visit in @lines.walk_up { (old @lines.walk_up).has(visit) or visit.posted == posted }
+  claim every visit in @lines.walk_up { (old @lines.walk_up).has(visit) or posted == visit.posted }
   claim @lines.walk_up.starts_with(old @lines.walk_up)
   claim @lines.returning == old @lines.returning
   claim every visit in old @lines.everyone() { @lines.everyone().has(visit) }
 
   party = @new_party(arrival.size)
-  if party.size == 1 and settings.has_single_line and @lines.singles.size < single_line_limit {
+  is_single_line_open = settings.has_single_line and not @is_shut()
+  if party.size == 1 and is_single_line_open and @lines.singles.size < single_line_limit {
     @lines.join(Visit { party, entry: :single, joined_at: @now })
     return
   }
 
   if @offer_slot(party, @now + arrival.slot_patience, settings) is not none { return }
-  if posted <= arrival.line_patience {
-    @lines.join(Visit { party, entry: :walk_up, joined_at: @now, posted })
+  if posted is some(wait) and wait <= arrival.line_patience {
+    @lines.join(Visit { party, entry: :walk_up, joined_at: @now, posted: wait })
   } else {
     @turned_away += party.size
   }
 }
 
-// Puts a party of the visitor's own in the walk-up line, unless that has closed.
+// Puts a party of the visitor's own in the walk-up line, unless that has closed or is shut.
 pub fn Day.send_to_line(edit self, size: PartySize, settings: Settings) -> Party? {
-  claim (result is not none) == old @is_open()
+  claim (result is not none) == old (@is_open() and not @is_shut())
   claim @lines.returning == old @lines.returning and @lines.singles == old @lines.singles
   claim if result is some(party) {
     visit = Visit { party, entry: :walk_up, joined_at: @now, posted: old @posted_wait(settings) }
@@ -313,7 +349,7 @@ pub fn Day.send_to_line(edit self, size: PartySize, settings: Settings) -> Party
     @lines.walk_up == old @lines.walk_up
   }
 
-  if not @is_open() { return none }
+  if not @can_join_line() { return none }
   party = @your_new_party(size)
   posted = @posted_wait(settings)
   @lines.join(Visit { party, entry: :walk_up, joined_at: @now, posted })

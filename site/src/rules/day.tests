@@ -160,21 +160,85 @@ test "the last rider's wait is that of the last walk-up party to board" {
   }
 }
 
+fn cleared_at_noon() -> Day {
+  var day = busy_day_at(120)
+  day.stop(:lift)
+  day.clear_lines(usual)
+  day
+}
+
+test "the lines can't be cleared while the ride runs, or once they've closed" {
+  var day = busy_day_at(each(120, closing))
+  if not day.is_open() { day.stop(:lift) }
+  before = copy day
+  day.clear_lines(usual)
+  expect day.clearing(usual) is none and day == before and not day.lines.is_empty()
+}
+
+test "the entrances stay shut until the stop ends, however long it lasts" {
+  var day = cleared_at_noon()
+  minutes = each(20, 50, 65)
+  if minutes == 65 { day.extend_stop(15) }
+  run(edit day, minutes - 1)
+  expect day.send_to_line(2, usual) is none
+  run(edit day, 1)
+  expect day.lines.walk_up.is_empty() and day.lines.singles.is_empty()
+  expect day.signs[120..] == List.filled(minutes, none)
+  if minutes == 20 { day.restart() }
+  day.stop(:sensor)
+  run(edit day, 1)
+  expect day.signs.last() is some(some(_)) and not day.lines.walk_up.is_empty()
+}
+
+test "at a shut entrance even a party of one takes a near return time, or walks away" {
+  var day = cleared_at_noon(), model = cleared_at_noon(), walked_away = 0
+  run(edit day, 1)
+  for arrival in Crowd.busy.arrivals(120) {
+    if model.next_slot(arrival.size, usual) is some(slot)
+        and slot * 15 - 120 <= arrival.slot_patience {
+      _ = model.send_for_slot(arrival.size, usual)
+    } else {
+      walked_away += arrival.size
+    }
+  }
+
+  expect day.turned_away == model.turned_away + walked_away
+  expect day.book.passes.map(pass => (pass.party.size, pass.slot))
+    == model.book.passes.map(pass => (pass.party.size, pass.slot))
+  run(edit day, 14)
+  expect day.book.passes.any(
+    pass => pass.party.size == 1 and not pass.is_sent_out and pass.slot > 16
+  )
+}
+
+test "a restart in the same minute takes no pass back, and its holders drift back as usual" {
+  var day = cleared_at_noon()
+  day.restart()
+  expect day.book == cleared_at_noon().book and day.lines.is_empty() and not day.is_shut()
+  run(edit day, 40)
+  expect 0 < all_day_seats(day.book.passes) < 44
+  run(edit day, 40)
+  expect all_day_seats(day.book.passes) == 0
+}
+
 type Move =
   | wait(u8)
   | stop(Fault)
   | extend
   | restart
+  | clear
   | choose(Settings)
   | stand(PartySize)
   | take_slot(PartySize)
 
 // What someone who watched the ride all day would have noted. `owed` has each party that stood in
-// a line or had its slot broken into, and `guests` counts all who came.
+// a line or had its slot broken into, `sent_from_returns` has those that were sent out of the
+// return line, and `guests` counts all who came.
 data Notes {
   owed: Set<Party> = Set(),
   slots: Map<Party, Slot> = Map(),
   broken_slots: Set<Int> = Set(),
+  sent_from_returns: Set<Party> = Set(),
   guests: Int = 0,
 }
 
@@ -206,6 +270,50 @@ fn run_watched(edit day: Day, settings: Settings, edit notes: Notes) {
   notes.look_at(day)
 }
 
+// Clears the lines as README.md words it, by asking the kiosk for one party after another.
+// Returns the passes that are given out, and the lines that are left.
+fn slow_clearing(take day: Day, settings: Settings) -> (List<(Party, Slot?)>, Lines) {
+  var given = List<(Party, Slot?)>(), untried = copy day.lines, left = Lines {}
+  for visit in untried.returning { given.push((visit.party, none)) }
+
+  // The return line stays where it is, since it holds as many seats as its passes would.
+  while not (untried.walk_up.is_empty() and untried.singles.is_empty()) {
+    is_walk_up = untried.singles.is_empty()
+      or untried.walk_up.first() is some(front) and front.joined_at <= untried.singles[0].joined_at
+    visit = if is_walk_up { untried.walk_up.remove(0) } else { untried.singles.remove(0) }
+    if day.next_slot(visit.party.size, settings) is some(slot) {
+      _ = day.send_for_slot(visit.party.size, settings)
+      given.push((visit.party, slot))
+    } else if is_walk_up {
+      left.walk_up.push(visit)
+    } else {
+      left.singles.push(visit)
+    }
+  }
+
+  (given, left)
+}
+
+fn clear_watched(edit day: Day, settings: Settings, edit notes: Notes) {
+  before = copy day
+  day.clear_lines(settings)
+  if not before.is_stopped() or before.now >= 600 {
+    expect day == before
+    return
+  }
+
+  held = before.book.passes.size
+  given = day.book.passes[held..].map(
+    pass => (pass.party, if pass.is_all_day { none } else { some(pass.slot) })
+  )
+  expect day.book.passes[..held] == before.book.passes
+  expect (given, day.lines) == slow_clearing(before, settings)
+  for visit in before.lines.returning {
+    notes.sent_from_returns.add(visit.party)
+    notes.slots[visit.party] = day.now / 15
+  }
+}
+
 fn play_watched(crowd: Crowd, moves: [Move]) -> (Day, Notes) {
   var day = Day(crowd), settings = usual, notes = Notes {}
   for move in moves {
@@ -214,6 +322,7 @@ fn play_watched(crowd: Crowd, moves: [Move]) -> (Day, Notes) {
       :stop(fault) => day.stop(fault)
       :extend => day.extend_stop(15)
       :restart => day.restart()
+      :clear => clear_watched(edit day, settings, edit notes)
       :choose(chosen) => settings = chosen
       :stand(size) => if day.send_to_line(size, settings) is not none { notes.guests += size }
       :take_slot(size) => if day.send_for_slot(size, settings) is not none { notes.guests += size }
@@ -244,14 +353,14 @@ fn expect_everyone_rides(crowd: Crowd, moves: [Move]) {
     if not party.is_yours { expect arrivals.get(party.id - 1)?.size == party.size }
   }
 
-  // Nobody gets in early, and only a breakdown lets anyone in late.
+  // Nobody gets in early, and only a breakdown or a clearing lets anyone in late.
   for visit in riders {
     slot = notes.slots.get(visit.party)
     match visit.entry {
       :walk_up | :single => expect slot is none
       :return_time => expect slot == visit.joined_at / 15
       :all_day => expect slot is some(missed)
-        and notes.broken_slots.has(missed)
+        and (notes.broken_slots.has(missed) or notes.sent_from_returns.has(visit.party))
         and missed * 15 <= visit.joined_at
     }
   }
@@ -283,6 +392,51 @@ test "a day with every kind of move costs nobody their ride" {
     :stop(:sensor),
   ]
   expect_everyone_rides(each(Crowd.all), moves)
+}
+
+test "clearing again and again, right up to closing, costs nobody their ride" {
+  set_time_limit(120s)
+  moves: List<Move> = [
+    :wait(100),
+    :stand(6),
+    :stop(:lift),
+    :clear,
+    :wait(30),
+    :clear,
+    :wait(90),
+    :stop(:sensor),
+    :choose(Settings { is_issuing: false }),
+    :clear,
+    :choose(Settings { share: 14, method: :last_rider }),
+    :clear,
+    :restart,
+    :stop(:restraint),
+    :wait(245),
+    :stop(:lift),
+    :clear,
+    :choose(Settings { share: 4 }),
+    :clear,
+    :wait(134),
+    :stop(:sensor),
+    :clear,
+    :wait(1),
+    :clear,
+  ]
+  expect_everyone_rides(each(Crowd.all), moves)
+}
+
+// Drawn moves seldom clear during a stop, so each round here does.
+test "whenever the lines are cleared, everyone who's owed a ride gets one, once" (
+  crowd: Crowd,
+  rounds: List<(u8, Fault, Settings, Move)>,
+) {
+  set_time_limit(120s)
+  var moves = List<Move>()
+  for (minutes, fault, settings, then) in rounds {
+    moves.extend([:wait(minutes), :stop(fault), :choose(settings), :clear, then])
+  }
+
+  expect_everyone_rides(crowd, moves)
 }
 
 test "whatever the manager does, everyone who's owed a ride gets one, once" (

@@ -21,7 +21,7 @@ pub view DayChart(name: Literal, label: Str, top: Int, bands: [Band], children: 
     >
       <g transform="scale(1 -1)">
         for third in 1..3 { <path class="grid" d="M0 {top * third / 3}H{closing}"/> }
-        for stop in console.day.stops key stop.from {
+        for index, stop in console.day.stops key index {
           <rect class="stop" x={stop.from} width={stop.until - stop.from} height={top}/>
         }
         children()

@@ -33,7 +33,8 @@ test "the boards show what the next guests are told and given" {
   newest = noon().book.passes.last() else panic("there are passes")
   issued = next.book.passes.first_where(pass => pass.party.id > newest.party.id)
     else panic("one is issued")
-  expect tab.texts(css(".board strong")) == ["{next.signs[120]} min", slot_text(issued.slot)]
+  posted = next.signs[120] else panic("the entrance is open")
+  expect tab.texts(css(".board strong")) == ["{posted} min", slot_text(issued.slot)]
   tab.click("Run to close")
   expect tab.texts(css(".board strong")) == ["Closed", "Closed"]
 }

@@ -13,7 +13,10 @@ data Cohort { key start: Int, tally: Tally, is_waiting: Bool }
 pub view SignChart() {
   live signs = console.day.signs.first_items(closing).list()
   live cohorts = walk_up_cohorts()
-  live highest = max(@signs.max() else 1, @cohorts.map(cohort => cohort.tally.waited).max() else 1)
+  live highest = max(
+    @signs.filter_map(sign => sign).max() else 1,
+    @cohorts.map(cohort => cohort.tally.waited).max() else 1,
+  )
   live top = @highest.ceil_div(30) * 30
   live bands = @cohorts.map(cohort => Band {
     start: cohort.start,
@@ -77,13 +80,21 @@ fn describe(cohort: Cohort) -> Text {
   "Joined from {time_text(cohort.start)}: told {cohort.tally.posted} min, waited {cohort.tally.waited}{ending}"
 }
 
-fn step_line(signs: [Int]) -> Text {
-  var path = "M0 {signs.first() else 0}"
-  for time in 1..signs.size {
-    if signs[time] != signs[time - 1] { path.add("H{time}V{signs[time]}") }
+// The line breaks off for the minutes in which no wait was posted.
+fn step_line(signs: [Int?]) -> Text {
+  var path = "", shown: Int? = none
+  for time, sign in signs {
+    if sign == shown { continue }
+    if shown is not none { path.add("H{time}") }
+    if sign is some(wait) {
+      path.add(if shown is none { "M{time} {wait}" } else { "V{wait}" })
+    }
+
+    shown = sign
   }
 
-  "{path}H{signs.size}"
+  if shown is none { path } else { "{path}H{signs.size}" }
 }
 
 expect step_line([5, 5, 15, 10, 10]) == "M0 5H2V15H3V10H5"
+expect step_line([none, 5, none, none, 5, 10, none]) == "M1 5H2M4 5H5V10H6"
