@@ -63,6 +63,8 @@ pub fn extend_stop() { make(:extend_stop) }
 
 pub fn restart() { make(:restart) }
 
+pub fn clear_lines() { make(:clear_lines) }
+
 pub fn send_to_line(size: PartySize) { make(:send_to_line(size)) }
 
 pub fn send_for_slot(size: PartySize) { make(:send_for_slot(size)) }

@@ -29,6 +29,7 @@ test "whichever control was pressed last, a reload shows the same page" {
     "Take 13:00–13:15",
     "Stuck restraint, 25 min",
     "Needs 15 min more",
+    "Clear the lines",
     "Take turns",
     "Skip 15 min",
     "Restart now",

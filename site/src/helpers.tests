@@ -17,6 +17,11 @@ pub fn skip(tab: BrowserTab, minutes: Int) {
 
 pub fn clock_of(tab: BrowserTab) -> Text { tab.texts(css(".clock")).join("") }
 
+pub fn clear_for_the_lift(tab: BrowserTab) {
+  tab.click("Lift motor, 50 min")
+  tab.click("Clear the lines")
+}
+
 // The day that the page opens on, for a test to play alongside it.
 pub fn noon() -> Day { later(Day(:busy), 120) }
 

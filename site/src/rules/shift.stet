@@ -15,6 +15,7 @@ pub type Move =
   | stop(Fault)
   | extend_stop
   | restart
+  | clear_lines
   | send_to_line(PartySize)
   | send_for_slot(PartySize)
 
@@ -46,6 +47,7 @@ pub fn Shift.make(edit self, move: Move) {
     :stop(fault) => @day.stop(fault)
     :extend_stop => @day.extend_stop(overrun_minutes)
     :restart => @day.restart()
+    :clear_lines => @day.clear_lines(@settings)
     :send_to_line(size) => @your_party = @day.send_to_line(size, @settings)
     :send_for_slot(size) => @your_party = @day.send_for_slot(size, @settings)
   }

@@ -25,6 +25,7 @@ header { display: flex; align-items: center; justify-content: space-between }
 .fault:disabled { opacity: 0.4 }
 
 .repair { display: grid; grid-template-columns: 3fr 2fr; gap: 8px }
+.clearing { display: grid; grid-template-columns: auto 1fr; align-items: center; gap: 10px; min-height: 36px }
 .backlog { display: grid; align-content: center; gap: 5px; min-height: 36px; font-variant-numeric: tabular-nums }
 progress { width: 100% }
 progress::-webkit-progress-value { background: var(--all-day) }

@@ -1,6 +1,6 @@
-// Stops and restarts the ride, and follows the backlog that a stop leaves.
+// Stops and restarts the ride, clears its lines, and follows the backlog that a stop leaves.
 import ../console
-import ../rules/clock { time_text }
+import ../rules/clock { closing, time_text }
 import ../rules/day { Fault }
 import ../rules/party { headcount }
 import ../rules/pass { all_day_seats }
@@ -43,6 +43,7 @@ pub view BreakdownPanel() {
         "Restart now"
       </button>
     </div>
+    <ClearLines/>
     <Backlog/>
   </section>
 }
@@ -50,6 +51,34 @@ pub view BreakdownPanel() {
 fn status_text() -> Text {
   if console.day.is_stopped() { return "Reopens at {time_text(console.day.reopens_at())}" }
   if console.day.is_over() { "Closed" } else { "Running" }
+}
+
+view ClearLines() {
+  live clearing = console.day.clearing(console.settings)
+
+  <div class="clearing">
+    <button
+      class="small"
+      aria-describedby="clearing-note"
+      disabled={@clearing is none}
+      on.click={console.clear_lines()}
+    >
+      "Clear the lines"
+    </button>
+    <p class="hint" id="clearing-note">
+      if @clearing is some(clearing) {
+        {clearing_text(headcount(clearing.sent_out), clearing.lines.guests())}
+      } else {
+        "Sends guests off with passes, during a stop before {time_text(closing)}."
+      }
+    </p>
+  </div>
+}
+
+fn clearing_text(leave: Int, stay: Int) -> Text {
+  leaving = if leave == 0 { "None" } else { leave.with_commas() }
+  staying = if stay == 0 { "none" } else { stay.with_commas() }
+  "{leaving} would get a pass, and {staying} would stay."
 }
 
 view Backlog() {

@@ -24,7 +24,7 @@ pub view Kiosk() {
       }
     </div>
     <div class="ways-in">
-      <button disabled={not @can_send} on.click={console.send_to_line(@size)}>
+      <button disabled={not @can_send or console.day.is_shut()} on.click={console.send_to_line(@size)}>
         "Stand in line"
       </button>
       <button disabled={not @can_send or @offer is none} on.click={console.send_for_slot(@size)}>

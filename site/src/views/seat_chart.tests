@@ -1,5 +1,5 @@
 import test_tabs { BrowserTab, css }
-import ../helpers { noon, open_paused }
+import ../helpers { clear_for_the_lift, noon, open_paused }
 import ../rules/party { headcount }
 
 with test_tabs
@@ -46,4 +46,11 @@ test "a stop moves its slots' promises into later ones" {
   }
 
   expect placed == 705
+}
+
+test "the passes from a clearing are promises like any other" {
+  tab = open_paused()
+  clear_for_the_lift(tab)
+  expect tip(tab, 16) == "14:00–14:15: 120 kept for walk-ups, 145 promised, 5 held for the backlog"
+  expect tip(tab, 18) == "14:30–14:45: 120 kept for walk-ups, 45 promised, 105 free"
 }

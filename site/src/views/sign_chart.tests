@@ -1,5 +1,5 @@
 import test_tabs { css }
-import ../helpers { noon, open_paused, skip }
+import ../helpers { clear_for_the_lift, noon, open_paused, skip }
 
 with test_tabs
 
@@ -30,4 +30,17 @@ test "guests who are caught by a breakdown show as misled before they've ridden"
   skip(tab, 45)
   expect tab.count(css(".over .waited[x='115']")) == 1
   expect tab.count(css(".within .waited[x='60']")) == 1
+}
+
+test "the sign's line has a gap for the minutes that the entrance was shut" {
+  tab = open_paused()
+  clear_for_the_lift(tab)
+  skip(tab, 45)
+  morning = step_line(noon().signs)
+  expect tab.attribute(css("path.posted"), "d") == morning
+  skip(tab, 15)
+  expect (tab.attribute(css("path.posted"), "d") else "").starts_with("{morning}M170 ")
+
+  // Those who were sent out have no part in the sign's score.
+  expect tab.count(css(".waited[x='115']")) == 0
 }
