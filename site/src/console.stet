@@ -38,6 +38,7 @@ pub live posted_wait = @day.posted_wait(@settings)
 pub live waits = report.waits_of(@day.departures)
 pub live tallies = report.tally_lines(@waits)
 pub live yours = if @shift.your_party is some(party) { whereabouts.find(@day, party) } else { none }
+pub live yours_sent_out = @day.sent_out.last_where(sent => sent.visit.party == @shift.your_party)
 
 fn morning() -> Diary {
   Diary { crowd: :busy, moves: List.filled(takeover_time, Move.let_a_minute_pass) }

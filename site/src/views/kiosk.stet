@@ -24,7 +24,10 @@ pub view Kiosk() {
       }
     </div>
     <div class="ways-in">
-      <button disabled={not @can_send or console.day.is_shut()} on.click={console.send_to_line(@size)}>
+      <button
+        disabled={not @can_send or console.day.is_shut()}
+        on.click={console.send_to_line(@size)}
+      >
         "Stand in line"
       </button>
       <button disabled={not @can_send or @offer is none} on.click={console.send_for_slot(@size)}>
@@ -42,6 +45,11 @@ pub view Kiosk() {
 view Ticket(yours: Whereabouts) {
   <div class="ticket">
     match yours {
+      :holding(pass) if pass.is_all_day and pass.is_sent_out => <Print
+        size={pass.party.size}
+        headline="Valid all day"
+        detail="Come back any time before {time_text(closing)}."
+      />
       :holding(pass) if pass.is_all_day => <Print
         size={pass.party.size}
         headline="Valid all day"
@@ -62,6 +70,9 @@ view Ticket(yours: Whereabouts) {
         headline="Rode at {time_text(time)}"
         detail={ride_text(seating, time)}
       />
+    }
+    if console.yours_sent_out is some(sent) {
+      <p>"You were sent out at {time_text(sent.time)}, when the lines were cleared."</p>
     }
   </div>
 }

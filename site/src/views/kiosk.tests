@@ -1,5 +1,5 @@
 import test_tabs { BrowserTab, css, wait }
-import ../helpers { open_paused, skip }
+import ../helpers { clear_for_the_lift, open_paused, skip }
 
 with test_tabs
 
@@ -73,4 +73,42 @@ test "a party of your own is told what the sign says under the chosen settings" 
   tab.type("Safety margin", "20")
   tab.click("Stand in line")
   expect ticket(tab)[2] == "In line since 12:00. The sign said 45 min."
+}
+
+test "a party that's sent out is told when, and what it holds, and rides together" {
+  sent_out = "You were sent out at 12:00, when the lines were cleared."
+  tab = open_paused()
+  tab.click("Party of 6")
+  tab.click("Stand in line")
+  clear_for_the_lift(tab)
+  expect ticket(tab)[1..] == ["14:30–14:45", "Enjoy the park, and come back then.", sent_out]
+  skip(tab, 150)
+  tab.click("Sensor trip, 10 min")
+  skip(tab, 15)
+  expect ticket(tab)[1..] == ["Valid all day", "Come back any time before 20:00.", sent_out]
+  skip(tab, 60)
+  expect ticket(tab)[0] == "The Kestrel · Admit 6" and ticket(tab)[1].starts_with("Rode at 15:")
+  expect ticket(tab)[2].contains("sat in rows ") and ticket(tab)[3] == sent_out
+
+  // The next party has a clean ticket.
+  tab.click("Stand in line")
+  expect ticket(tab).size == 3
+}
+
+test "a party that's sent out again, from the return line, is told the later time" {
+  tab = open_paused()
+  tab.click("Stand in line")
+  clear_for_the_lift(tab)
+  skip(tab, 150)
+  tab.click("Sensor trip, 10 min")
+  tab.click("Longest wait")
+  tab.type("Walk-up minimum", "14")
+  skip(tab, 60)
+  expect ticket(tab)[1].ends_with(" ahead of you")
+  clear_for_the_lift(tab)
+  expect ticket(tab)[1..] == [
+    "Valid all day",
+    "Come back any time before 20:00.",
+    "You were sent out at 15:30, when the lines were cleared.",
+  ]
 }
