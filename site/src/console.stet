@@ -37,6 +37,7 @@ pub live is_playing = not @is_paused and @dialog is none and not @day.is_over()
 pub live posted_wait = @day.posted_wait(@settings)
 pub live waits = report.waits_of(@day.departures)
 pub live tallies = report.tally_lines(@waits)
+pub live standing = report.tally_standing(@waits, @day.sent_out)
 pub live yours = if @shift.your_party is some(party) { whereabouts.find(@day, party) } else { none }
 pub live yours_sent_out = @day.sent_out.last_where(sent => sent.visit.party == @shift.your_party)
 

@@ -394,6 +394,17 @@ test "a day with every kind of move costs nobody their ride" {
   expect_everyone_rides(each(Crowd.all), moves)
 }
 
+test "all who are sent out at noon ride, as return riders who wait from when they rejoined" {
+  var day = cleared_at_noon()
+  run(edit day, closing)
+  sent_out = Set.of(day.sent_out.map(sent => sent.visit.party))
+  rides = day.departures
+    .flat_map(departure => departure.train.visits())
+    .filter(visit => sent_out.has(visit.party))
+  expect headcount(rides) == 384 and rides.any(visit => visit.party.id % 17 == 0)
+  expect rides.all(visit => visit.entry is :return_time | :all_day and visit.joined_at >= 170)
+}
+
 test "clearing again and again, right up to closing, costs nobody their ride" {
   set_time_limit(120s)
   moves: List<Move> = [

@@ -1,7 +1,7 @@
 // Adds up what the guests endured. Every figure counts guests, so a party of six weighs six times
 // as much as someone alone.
 import ./clock { closing, slot_count, slot_minutes }
-import ./day { Departure }
+import ./day { Departure, SentOut }
 import ./party { Entry, PartySize, Visit }
 import ./train { train_seats }
 
@@ -10,7 +10,7 @@ pub const fair_margin = 10
 
 pub type Verdict = shorter | fair | longer
 
-// One party's wait, from joining a line to boarding.
+// One party's wait, from joining a line to boarding or being sent out.
 pub data Wait { guests: PartySize, entry: Entry, joined_at: Int, minutes: Int, posted: Int }
 
 pub fn Wait.verdict(self) -> Verdict {
@@ -41,6 +41,8 @@ pub fn waits_of(departures: [Departure]) -> List<Wait> {
 
 pub fn guests_in(waits: [Wait]) -> Int { waits.sum(wait => wait.guests) }
 
+fn guest_minutes(waits: [Wait]) -> Int { waits.sum(wait => wait.minutes * wait.guests) }
+
 // The averages are in minutes. `longer`, `fair` and `shorter` are percentages that add up to 100.
 pub data Tally {
   guests: Int,
@@ -59,7 +61,7 @@ pub fn tally(waits: [Wait]) -> Tally? {
   not_shorter = percent(guests - guests_with(waits, :shorter), guests)
   Tally {
     guests,
-    waited: rounded_div(waits.sum(wait => wait.minutes * wait.guests), guests),
+    waited: rounded_div(guest_minutes(waits), guests),
     posted: rounded_div(waits.sum(wait => wait.posted * wait.guests), guests),
     longest: longest.minutes,
     longer,
@@ -110,5 +112,18 @@ pub fn tally_lines(waits: [Wait]) -> Tallies {
     walk_up: tally(waits.filter(wait => wait.entry == :walk_up)),
     returning: tally(waits.filter(wait => wait.entry is :return_time | :all_day)),
     singles: tally(waits.filter(wait => wait.entry == :single)),
+  }
+}
+
+// What the riders' tallies leave out. `sent_out` counts a guest each time, and `stood` is their
+// average in minutes. `hours` is all the time in line, whether it ended with a ride or a pass.
+pub data Standing { sent_out: Int, stood: Int?, hours: Int }
+
+pub fn tally_standing(ridden: [Wait], sent_out: [SentOut]) -> Standing {
+  cut_short = sent_out.map(sent => wait_until(sent.visit, sent.time))
+  Standing {
+    sent_out: guests_in(cut_short),
+    stood: tally(cut_short)?.waited,
+    hours: rounded_div(guest_minutes(ridden) + guest_minutes(cut_short), 60),
   }
 }

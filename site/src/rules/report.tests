@@ -38,3 +38,21 @@ test "a wait belongs to the period that it began in, and its seats to the slot t
   expect boarded_by_slot(waits, :walk_up)[3..7] == [0, 3, 2, 0]
   expect boarded_by_slot(waits, :walk_up).sum() == 5 and boarded_by_slot(waits, :single).sum() == 0
 }
+
+test "a party that's sent out counts each time, and its standing is added to the riders'" {
+  party = Party { id: 1, size: 3 }
+  sent_out = [
+    SentOut { time: 30, visit: Visit { party, entry: :walk_up, joined_at: 10 } },
+    SentOut { time: 95, visit: Visit { party, entry: :return_time, joined_at: 90 } },
+    SentOut {
+      time: 95,
+      visit: Visit { party: Party { id: 2, size: 1 }, entry: :single, joined_at: 95 },
+    },
+  ]
+
+  // They stood for 75 minutes between them, so 15 more make an hour and a half.
+  expect tally_standing([walk_up(3, 5, 0)], sent_out)
+    == Standing { sent_out: 7, stood: 11, hours: 2 }
+  expect tally_standing([walk_up(2, 7, 0)], sent_out).hours == 1
+  expect tally_standing([], []) == Standing { sent_out: 0, stood: none, hours: 0 }
+}

@@ -3,7 +3,7 @@ import ../console
 import ../rules/report { Tally, fair_margin, percent_filled }
 
 pub view Scorecard() {
-  tallies = console.tallies
+  (tallies, standing) = (console.tallies, console.standing)
 
   <dl class="totals">
     <Total
@@ -18,6 +18,18 @@ pub view Scorecard() {
       label="Walked away"
       figure={console.day.turned_away.with_commas()}
       note="put off by the sign"
+    />
+    <Total
+      label="Sent out with a pass"
+      figure={standing.sent_out.with_commas()}
+      note={
+        standing.stood.map(minutes => "stood {minutes} min on average") else "by clearing the lines"
+      }
+    />
+    <Total
+      label="Hours in line"
+      figure={standing.hours.with_commas()}
+      note="for all guests together"
     />
   </dl>
   if tallies.walk_up is some(tally) { <Honesty tally={tally}/> }

@@ -1,5 +1,5 @@
-import test_tabs { css }
-import ../helpers { guests_of, mean, open_paused, play_a_breakdown }
+import test_tabs { BrowserTab, css }
+import ../helpers { clear_for_the_lift, guests_of, mean, open_paused, play_a_breakdown, skip }
 
 test "the totals match a count of the guests, one by one" with test_tabs {
   tab = open_paused()
@@ -19,8 +19,16 @@ test "the totals match a count of the guests, one by one" with test_tabs {
     expected.push("average, {line.map(guest => guest.waited).max() else 0} at worst")
   }
 
+  hours = (guests.sum(guest => guest.waited) + 30) / 60
   expect tab.texts(css(".totals dd"))
-    == expected + [day.turned_away.with_commas(), "put off by the sign"]
+    == expected + [
+      day.turned_away.with_commas(),
+      "put off by the sign",
+      "0",
+      "by clearing the lines",
+      hours.with_commas(),
+      "for all guests together",
+    ]
 
   (told, waited) = (mean(walk_ups, guest => guest.told), mean(walk_ups, guest => guest.waited))
   expect tab.texts(css(".honesty p"))
@@ -36,4 +44,41 @@ test "the totals match a count of the guests, one by one" with test_tabs {
     "{100 - early - late}% found the sign fair",
     "{late}% waited longer than it said",
   ]
+}
+
+// Who has been sent out, how long they had stood, and the hours in line.
+fn standing_in(tab: BrowserTab) -> List<Text> { tab.texts(css(".panel .totals dd"))[10..13].list() }
+
+test "a clearing shows in its two totals, and leaves the others and the sign's score"
+    with test_tabs {
+  tab = open_paused()
+  (totals, score) = (tab.texts(css(".totals dd")), tab.texts(css(".honesty")))
+  expect totals[8] == "142" and standing_in(tab) == ["0", "by clearing the lines", "329"]
+  clear_for_the_lift(tab)
+  expect tab.texts(css(".totals dt"))[5..] == ["Sent out with a pass", "Hours in line"]
+  expect standing_in(tab) == ["384", "stood 11 min on average", "402"]
+  expect tab.texts(css(".totals dd"))[..10] == totals[..10] and tab.texts(css(".honesty")) == score
+}
+
+test "two clearings add up" with test_tabs {
+  tab = open_paused()
+  tab.click("Lift motor, 50 min")
+  skip(tab, 15)
+  for _ in 0..2 {
+    tab.click("Hand out return times")
+    tab.click("Clear the lines")
+  }
+
+  expect standing_in(tab) == ["432", "stood 24 min on average", "504"]
+}
+
+test "the closing report shows what clearing at noon saves" with test_tabs {
+  (is_cleared, riders, sent_out, hours) =
+    each((false, "11,311", "0", "4,031"), (true, "11,315", "384", "3,312"))
+  tab = open_paused()
+  tab.click("Lift motor, 50 min")
+  if is_cleared { tab.click("Clear the lines") }
+  tab.click("Run to close")
+  figures = tab.texts(css("dialog .figure"))
+  expect figures[0] == riders and figures[5..] == [sent_out, hours]
 }
