@@ -10,7 +10,8 @@ import ./rules/station { Merge }
 
 const days_kept = 12
 
-// `share` and `merge` are as they stood at closing.
+// `share` and `merge` are as they stood at closing. A day that was saved before the lines could be
+// cleared has none of the last three figures.
 pub data PastDay {
   number: Int,
   crowd: Crowd,
@@ -21,6 +22,9 @@ pub data PastDay {
   walk_up: Int?,
   returning: Int?,
   fair: Int?,
+  sent_out: Int? = none,
+  stood: Int? = none,
+  hours_in_line: Int? = none,
 }
 
 pub PastDay is Json
@@ -30,7 +34,8 @@ live saved = storage.slot("past-days", List<PastDay>())
 pub live days = @saved.value
 
 pub fn record(day: Day, settings: Settings) {
-  tallies = report.tally_lines(report.waits_of(day.departures))
+  waits = report.waits_of(day.departures)
+  (tallies, standing) = (report.tally_lines(waits), report.tally_standing(waits, day.sent_out))
   finished = PastDay {
     number: 0,
     crowd: day.crowd,
@@ -41,6 +46,9 @@ pub fn record(day: Day, settings: Settings) {
     walk_up: tallies.walk_up?.waited,
     returning: tallies.returning?.waited,
     fair: tallies.walk_up?.fair,
+    sent_out: standing.sent_out,
+    stood: standing.stood,
+    hours_in_line: standing.hours,
   }
 
   // The day is numbered as it's saved, since another tab may have just finished one.

@@ -13,6 +13,8 @@ const columns = [
   column("walk_up", "Walk-up wait"),
   column("returning", "Return wait"),
   column("fair", "Sign fair"),
+  column("sent_out", "Sent out with a pass"),
+  column("hours_in_line", "Hours in line"),
 ]
 
 pub view PastDays() {
@@ -34,8 +36,14 @@ pub view PastDays() {
         "walk_up" => "{minutes_text(day.walk_up)}"
         "returning" => "{minutes_text(day.returning)}"
         "fair" => "{percent_text(day.fair)}"
+        "sent_out" => "{count_text(day.sent_out)}{stood_text(day.stood)}"
+        "hours_in_line" => "{count_text(day.hours_in_line)}"
         else => "{@table.cell_text(day, field)}"
       }
     }
   </data_table.Table>
 }
+
+fn count_text(count: Int?) -> Text { count.map(known => known.with_commas()) else "–" }
+
+fn stood_text(minutes: Int?) -> Text { minutes.map(known => " · stood {known} min") else "" }

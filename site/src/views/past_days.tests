@@ -1,6 +1,8 @@
 import json
 import test_tabs { BrowserTab, css, wait }
-import ../helpers { guests_of, later, mean, open_paused, play_a_breakdown, skip }
+import ../helpers {
+  clear_for_the_lift, guests_of, later, mean, open_paused, play_a_breakdown, skip,
+}
 import ../rules/settings { Settings }
 
 with test_tabs
@@ -30,6 +32,35 @@ test "a finished day is listed with its figures, even after a reload" {
     "{mean(walk_ups, guest => guest.waited)} min",
     "{mean(returns, guest => guest.waited)} min",
     "{mean(walk_ups, guest => if guest.told - guest.waited is 0..=10 { 100 } else { 0 })}%",
+    "0",
+    ((guests.sum(guest => guest.waited) + 30) / 60).with_commas(),
+  ]
+}
+
+test "a cleared day lists who was sent out, and a day that was saved before clearing has dashes" {
+  tab = open_paused()
+  tab.store(
+    :local,
+    "past-days",
+    `[{"number":1,"crowd":"quiet","share":8,"merge":"take_turns","stopped":0,"riders":9,"walk_up":3,"returning":2,"fair":90}]`,
+  )
+
+  clear_for_the_lift(tab)
+  finish(tab)
+  tab.click("Past days")
+  cells = tab.texts(css("tbody td"))
+  expect cells[8..10] == ["384 · stood 11 min", "3,312"]
+  expect cells[10..] == [
+    "1",
+    "Quiet Tuesday",
+    "8 seats · Take turns",
+    "0 min",
+    "9",
+    "3 min",
+    "2 min",
+    "90%",
+    "–",
+    "–",
   ]
 }
 
