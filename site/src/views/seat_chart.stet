@@ -1,4 +1,4 @@
-// A bar for each slot. Its seats that have left are solid, and those still to leave are dim.
+// A bar for each slot. Its seats that have left are solid, and those still to leave are striped.
 import ../console
 import ../rules/capacity { SlotPlan }
 import ../rules/clock { Slot, slot_count, slot_minutes, slot_start, slot_text }
@@ -10,15 +10,15 @@ import ./chart { Band, DayChart }
 const slot_seats = slot_minutes * train_seats
 
 // The parts of a bar, from the bottom up.
-table Use     | words: Str                  | tint: Literal       | is_planned: Bool {
-  walk_up     | "walked up"                 | "entry-walk_up"     | false
-  return_time | "came at their return time" | "entry-return_time" | false
-  all_day     | "used an all-day pass"      | "entry-all_day"     | false
-  single      | "rode single"               | "entry-single"      | false
-  share       | "kept for walk-ups"         | "entry-walk_up"     | true
-  promised    | "promised"                  | "entry-return_time" | true
-  backlog     | "held for the backlog"      | "entry-all_day"     | true
-  free        | "free"                      | "free-seats"        | true
+table Use     | label: Str          | words: Str                  | tint: Literal       | is_planned: Bool {
+  walk_up     | "Walk-up"           | "walked up"                 | "entry-walk_up"     | false
+  return_time | "Return time"       | "came at their return time" | "entry-return_time" | false
+  all_day     | "Backlog"           | "used an all-day pass"      | "entry-all_day"     | false
+  single      | "Single rider"      | "rode single"               | "entry-single"      | false
+  share       | "Kept for walk-ups" | "kept for walk-ups"         | "entry-walk_up"     | true
+  promised    | "Promised"          | "promised"                  | "entry-return_time" | true
+  backlog     | "Held for backlog"  | "held for the backlog"      | "entry-all_day"     | true
+  free        | "Free"              | "free"                      | "free-seats"        | true
 }
 
 data Piece { key use: Use, from: Int, seats: Int }
@@ -36,19 +36,26 @@ pub view SeatChart() {
   <section class="panel" id="seats">
     <hgroup>
       <h2>"Where the seats go"</h2>
-      <p class="hint">"By 15-minute slot. Solid seats have left, and dim ones are planned."</p>
+      <p class="hint">"By 15-minute slot. Solid seats have left, and striped ones are planned."</p>
     </hgroup>
     <DayChart name="seats" label="Seats in each slot of the day" top={slot_seats} bands={@bands}>
+      <pattern
+        id="planned-stripes"
+        width="7"
+        height="7"
+        patternUnits="userSpaceOnUse"
+        patternTransform="rotate(45)"
+      >
+        <rect class="stripe" width="7" height="2.5"/>
+      </pattern>
       for slot in 0..slot_count {
         <Bar slot={slot} pieces={@bars[slot]}/>
       }
     </DayChart>
     <ul class="legend">
-      <li class="entry-walk_up">"Walk-up"</li>
-      <li class="entry-return_time">"Return time"</li>
-      <li class="entry-all_day">"Backlog"</li>
-      <li class="entry-single">"Single rider"</li>
-      <li class="free-seats">"Free"</li>
+      for use in Use.all {
+        <li class={use.tint} class.planned={use.is_planned}>{use.label}</li>
+      }
       <li class="stopped">"Stopped"</li>
     </ul>
   </section>
@@ -59,12 +66,21 @@ view Bar(slot: Slot, pieces: List<Piece>) {
     for piece in pieces {
       <rect
         class="piece {piece.use.tint}"
-        class.planned={piece.use.is_planned}
         x={slot_start(slot) + 1}
         y={piece.from}
         width={slot_minutes - 2}
         height={piece.seats}
       />
+      if piece.use.is_planned {
+        <rect
+          class="stripes"
+          fill="url(#planned-stripes)"
+          x={slot_start(slot) + 1}
+          y={piece.from}
+          width={slot_minutes - 2}
+          height={piece.seats}
+        />
+      }
     }
   </g>
 }

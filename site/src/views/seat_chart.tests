@@ -54,3 +54,13 @@ test "the passes from a clearing are promises like any other" {
   expect tip(tab, 16) == "14:00–14:15: 120 kept for walk-ups, 145 promised, 5 held for the backlog"
   expect tip(tab, 18) == "14:30–14:45: 120 kept for walk-ups, 45 promised, 105 free"
 }
+
+test "planned seats are striped, on the bars and in the legend" {
+  tab = open_paused()
+  expect tab.count(css("g.bar:nth-of-type(5) .stripes")) == 0
+  expect tab.count(css("g.bar:nth-of-type(31) .stripes")) == 2
+  expect tab.texts(css("#seats .legend .planned"))
+    == ["Kept for walk-ups", "Promised", "Held for backlog", "Free"]
+  expect tab.texts(css("#seats .legend li:not(.planned)"))
+    == ["Walk-up", "Return time", "Backlog", "Single rider", "Stopped"]
+}
