@@ -16,6 +16,7 @@ test "a new day starts empty, and keeps only the settings" {
     and tab.is_visible("No train has left yet")
   expect tab.count(css(".ticket")) == 0 and tab.count(role(:dialog)) == 0
   expect tab.texts(css(".figure")) == ["0", "–", "–", "–", "0", "0", "0"]
+  expect tab.texts(css(".totals dd"))[1] == "no train has left yet"
   expect tab.value("Walk-up minimum") == "11"
 }
 

@@ -9,7 +9,10 @@ pub view Scorecard() {
     <Total
       label="Riders"
       figure={tallies.riders.with_commas()}
-      note="{percent_text(percent_filled(console.day.departures))} of seats filled"
+      note={
+        percent_filled(console.day.departures).map(percent => "{percent}% of seats filled")
+          else "no train has left yet"
+      }
     />
     <LineTotal label="Walk-up wait" tally={tallies.walk_up} class="entry-walk_up"/>
     <LineTotal label="Return wait" tally={tallies.returning} class="entry-return_time"/>
