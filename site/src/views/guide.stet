@@ -48,10 +48,15 @@ view Guide() {
         "New slots come only from what's left after existing promises and the walk-up minimum."
       </li>
     </ul>
+    <h3>"Clearing the lines"</h3>
+    <p>
+      "While the ride is stopped, and before 20:00, you can send guests off with passes. The return line gets all-day ones. Walk-up and single riders get the next return times, longest standing first, and keep their places if there's none. Those two entrances then stay shut until the stop ends. Everyone who's sent out comes back, and the time that they stood still counts in the hours in line."
+    </p>
     <h3>"Things to try"</h3>
     <ul>
       <li>"Break the lift motor, and watch the backlog eat the afternoon's free slots."</li>
       <li>"Do it again with the sign set to the last rider's wait, and see who it misleads."</li>
+      <li>"Clear the lines as the ride stops, and compare the day's hours in line."</li>
       <li>"Merge by the longest wait, and see what a return time is still worth."</li>
     </ul>
     <shortcuts.Sheet commands={commands}/>

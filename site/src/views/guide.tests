@@ -10,7 +10,7 @@ test "the keys do what the guide says" {
   tab.press("s")
   expect clock_of(tab) == "12:15"
   tab.press("?")
-  expect tab.is_visible("You run the Kestrel")
+  expect tab.is_visible("You run the Kestrel") and tab.is_visible("Clearing the lines")
 }
 
 test "the day waits while someone reads a dialog" {
