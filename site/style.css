@@ -54,6 +54,12 @@
 .panel h2 { margin: 0; font-size: 15px }
 .panel p { margin: 0 }
 .panel :is(th, td) { background: var(--panel) }
+
+/* Past days has many columns, so it packs them and wraps their headings to fit a laptop. */
+.past-days :is(th, td) { padding-inline: 6px }
+.past-days :is(th, th *) { height: auto; white-space: normal }
+.past-days th button { text-align: inherit }
+
 .hint { color: var(--faint); font-size: 12.5px; line-height: 1.4 }
 
 .legend {

@@ -27,7 +27,9 @@ pub fn Lines.is_empty(self) -> Bool {
   @walk_up.is_empty() and @returning.is_empty() and @singles.is_empty()
 }
 
-pub fn Lines.guests(self) -> Int { headcount(@walk_up) + headcount(@returning) + headcount(@singles) }
+pub fn Lines.guests(self) -> Int {
+  headcount(@walk_up) + headcount(@returning) + headcount(@singles)
+}
 
 pub fn Lines.join(edit self, visit: Visit) {
   match visit.entry {

@@ -24,6 +24,7 @@ pub view PastDays() {
   <data_table.Table
     table={@table}
     label="Past days"
+    class="past-days"
     empty="Play a day to its close, and it will be listed here."
     cards={false}
   >

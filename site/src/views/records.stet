@@ -15,7 +15,9 @@ pub view Records(...section) {
   <section class="panel" ...>
     <hgroup>
       <h2>"What guests have endured"</h2>
-      <p class="hint">"A guest's wait is counted once they've boarded. Hours in line also counts those who were sent out."</p>
+      <p class="hint">
+        "A guest's wait is counted once they've boarded. Hours in line also counts those who were sent out."
+      </p>
     </hgroup>
     <Scorecard/>
     <tabs.Tabs

@@ -1,4 +1,4 @@
-.totals { display: grid; grid-template-columns: repeat(auto-fit, minmax(128px, 1fr)); gap: 12px; margin: 0 }
+.totals { display: grid; grid-template-columns: repeat(auto-fit, minmax(120px, 1fr)); gap: 12px; margin: 0 }
 dt, dd, p { margin: 0 }
 .figure { color: var(--tint, inherit); font-size: 24px; font-weight: 700; line-height: 1.25; font-variant-numeric: tabular-nums }
 
