@@ -436,6 +436,13 @@ test "clearing again and again, right up to closing, costs nobody their ride" {
   expect_everyone_rides(each(Crowd.all), moves)
 }
 
+test "a clearing of ten thousand guests, most of whom have to stay, costs nobody their ride" {
+  set_time_limit(120s)
+  var moves: List<Move> = [:choose(Settings { share: 4, method: :last_rider }), :stop(:lift)]
+  moves.grow_by(17, :extend)
+  expect_everyone_rides(:packed, moves + [:wait(150), :wait(150), :clear])
+}
+
 // Drawn moves seldom clear during a stop, so each round here does.
 test "whenever the lines are cleared, everyone who's owed a ride gets one, once" (
   crowd: Crowd,
