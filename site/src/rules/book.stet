@@ -1,7 +1,7 @@
 // The book of return times that have been handed out and not yet used.
-import ./capacity { Outlook, can_promise, plan }
+import ./capacity { Outlook, booked_in, can_promise, plan }
 import ./clock { Slot, closing, slot_end, slot_minutes, slot_start }
-import ./party { Party, PartySize, Visit }
+import ./party { Party, PartySize, Visit, visits_of }
 import ./pass { Pass, passes_of }
 
 // Only the functions here can add a pass, change one or take one away.
@@ -40,6 +40,20 @@ pub fn Book.issue(
 // Gives each party that's sent out of the return line a pass that's good from now until closing.
 pub fn Book.issue_all_day(edit self, line: [Visit], now: Size) {
   require now < closing
+  claim @passes.starts_with(old @passes) and @passes.size == old @passes.size + line.size
+  claim every at, visit in line {
+    pass = @passes[old @passes.size + at]
+    pass.party == visit.party
+      and pass.is_all_day
+      and pass.is_sent_out
+      and slot_start(pass.slot) <= now
+  }
+
+  claim every id: Int {
+    passes_of(@passes, id) == passes_of(old @passes, id) + visits_of(line, id)
+  }
+
+  claim every slot: Slot { booked_in(@passes, slot) == booked_in(old @passes, slot) }
 
   slot = now / slot_minutes
   @passes.append(line.map(visit => Pass {

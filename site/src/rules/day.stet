@@ -5,8 +5,8 @@ import ./clearing { Clearing, clear }
 import ./clock { Slot, closing, slot_end, slot_start }
 import ./crowd { Arrival, Crowd, has_come_back }
 import ./party { Entry, Party, PartySize, Visit, headcount, returning_guests, visits_of }
-import ./pass { Pass, passes_of }
-import ./promises { adds_only_what_fits, are_held, fit_from, spares_the_minimum }
+import ./pass { Pass, has_sent_out, passes_of }
+import ./promises { adds_only_what_fits, all_day_from, are_held, fit_from, spares_the_minimum }
 import ./settings { Settings }
 import ./sign
 import ./station { Lines }
@@ -64,6 +64,8 @@ pub type Day {
   claim every pub method except [advance] { @now == old @now and @departures == old @departures }
   claim every pub method except [advance, send_for_slot, clear_lines] { @book == old @book }
   claim every pub method except [advance, send_to_line, clear_lines] { @lines == old @lines }
+  // Only a clearing shuts the entrances, and they stay shut for just as long as its stop lasts.
+  claim every pub method except [clear_lines] { @is_shut() == (old @is_shut() and @is_stopped()) }
   // The crowd's habits go by its parties' numbers, so nothing that the manager does may shift them.
   claim every pub method except [advance] { @parties_seen == old @parties_seen }
 
@@ -135,6 +137,26 @@ pub fn Day.clearing(self, settings: Settings) -> Clearing? {
 }
 
 pub fn Day.clear_lines(edit self, settings: Settings) {
+  // Nobody loses their ride: a party keeps its waiting time, or else holds a pass for all of it.
+  claim every visit in old @lines.everyone() {
+    @lines.everyone().has(visit) or has_sent_out(@book.passes, visit.party)
+  }
+
+  // Every pass stays as it was. The return line gets all-day ones, and each return time after
+  // those comes only from what's left.
+  claim @book.passes.starts_with(old @book.passes)
+  claim if old (@is_stopped() and @is_open()) {
+    all_day_from(old @book.passes.size, @book.passes, old @lines.returning)
+      and @lines.returning.is_empty()
+      and @is_shut()
+  } else {
+    identical(self, old self)
+  }
+
+  claim fit_from(old (@book.passes.size + @lines.returning.size), @book.passes, @outlook(settings))
+  claim spares_the_minimum(old @book.passes, @book.passes, settings)
+  claim @reopens_at() == old @reopens_at()
+
   cleared = @clearing(settings) else return
   now = @now
   @sent_out.append(cleared.sent_out.map(visit => SentOut { time: now, visit }))
@@ -183,6 +205,8 @@ pub fn Day.posted_wait(self, settings: Settings) -> Int {
 
 // The sign shows no wait while the entrances are shut.
 pub fn Day.sign(self, settings: Settings) -> Int? {
+  claim if @is_shut() { result is none } else { result == @posted_wait(settings) }
+
   if @is_shut() { none } else { @posted_wait(settings) }
 }
 
@@ -241,6 +265,20 @@ pub fn Day.advance(edit self, settings: Settings) {
     }
   }
 
+  // A pass that was given for a place in line never runs out: the only way to lose it is to use it.
+  claim every pass in old @book.passes {
+    if pass.is_sent_out {
+      has_sent_out(@book.passes, pass.party)
+        or @is_serving(Visit { party: pass.party, entry: :return_time, joined_at: old @now })
+        or @is_serving(Visit { party: pass.party, entry: :all_day, joined_at: old @now })
+    }
+  }
+
+  // Nobody gets in by an entrance that's shut.
+  claim if old @is_shut() {
+    @lines.walk_up == old @lines.walk_up and @lines.singles == old @lines.singles
+  }
+
   // New slots come only from what's left, under the minimum that the manager has set.
   claim spares_the_minimum(old @book.passes, @book.passes, settings)
   claim every in_return_line: Size {
@@ -250,7 +288,8 @@ pub fn Day.advance(edit self, settings: Settings) {
     }
   }
 
-  // The only way out of a line is onto a train, and a ride that's been taken stays on record.
+  // In a minute, the only way out of a line is onto a train, and a ride that's been taken stays on
+  // record.
   claim every visit in old @lines.everyone() { @is_serving(visit) }
   claim if old (@is_over() or @is_stopped()) {
     @departures == old @departures
@@ -309,6 +348,7 @@ fn Day.receive_crowd(edit self, posted: Int?, settings: Settings) {
   claim every visit in @lines.walk_up { (old @lines.walk_up).has(visit) or posted == visit.posted }
   claim @lines.walk_up.starts_with(old @lines.walk_up)
   claim @lines.returning == old @lines.returning
+  claim if posted is none and old @is_shut() { @lines == old @lines }
   claim every visit in old @lines.everyone() { @lines.everyone().has(visit) }
 
   for arrival in @crowd.arrivals(@now) { @receive(arrival, posted, settings) }
@@ -321,6 +361,7 @@ fn Day.receive(edit self, arrival: Arrival, posted: Int?, settings: Settings) {
   claim every visit in @lines.walk_up { (old @lines.walk_up).has(visit) or posted == visit.posted }
   claim @lines.walk_up.starts_with(old @lines.walk_up)
   claim @lines.returning == old @lines.returning
+  claim if posted is none and old @is_shut() { @lines == old @lines }
   claim every visit in old @lines.everyone() { @lines.everyone().has(visit) }
 
   party = @new_party(arrival.size)

@@ -21,4 +21,9 @@ pub fn all_day_seats(passes: [Pass]) -> Int {
   passes.sum(pass => if pass.is_all_day { pass.party.size } else { 0 })
 }
 
+// Whether a party, all of it, holds a pass in exchange for its place in line.
+pub spec fn has_sent_out(passes: [Pass], party: Party) -> Bool {
+  any pass in passes { pass.party == party and pass.is_sent_out }
+}
+
 pub spec fn passes_of(passes: [Pass], id: Int) -> Int { passes.count(pass => pass.party.id == id) }

@@ -1,6 +1,7 @@
 // How the book of passes may grow. Only claims use these, to compare it before and after a change.
 import ./capacity { Outlook, booked_in, can_promise }
 import ./clock { Slot, slot_minutes }
+import ./party { Visit }
 import ./pass { Pass }
 import ./settings { Settings }
 import ./train { train_seats }
@@ -25,6 +26,13 @@ pub spec fn fit_from(first: Int, passes: [Pass], outlook: Outlook) -> Bool {
     if at >= first {
       not pass.is_all_day and can_promise(passes[..at], outlook, pass.slot, pass.party.size)
     }
+  }
+}
+
+// The passes from `first` on are all-day ones for the parties of a line, one each.
+pub spec fn all_day_from(first: Int, passes: [Pass], line: [Visit]) -> Bool {
+  first + line.size <= passes.size and every at, visit in line {
+    passes[first + at].party == visit.party and passes[first + at].is_all_day
   }
 }
 
