@@ -4,7 +4,9 @@ import ./capacity { Outlook, booked_in, can_promise }
 import ./clearing { Clearing, clear }
 import ./clock { Slot, closing, slot_end, slot_start }
 import ./crowd { Arrival, Crowd, has_come_back }
-import ./party { Entry, Party, PartySize, Visit, headcount, returning_guests, visits_of }
+import ./party {
+  Entry, Party, PartySize, Visit, headcount, reordering_keeps_visits, returning_guests, visits_of,
+}
 import ./pass { Pass, has_sent_out, passes_of }
 import ./promises { adds_only_what_fits, all_day_from, are_held, fit_from, spares_the_minimum }
 import ./settings { Settings }
@@ -158,6 +160,7 @@ pub fn Day.clear_lines(edit self, settings: Settings) {
   claim @reopens_at() == old @reopens_at()
 
   cleared = @clearing(settings) else return
+  proof reordering_keeps_visits(cleared.sent_out + cleared.lines.everyone(), @lines.everyone())
   now = @now
   @sent_out.append(cleared.sent_out.map(visit => SentOut { time: now, visit }))
   @book = cleared.book
