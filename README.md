@@ -65,6 +65,7 @@ It's an estimate. The tests play whole days with each crowd, minimum and merge, 
 | No stop, and a minimum of 8 or more | 5 min, or 6 at a minimum of 14 | 0 to 6 min |
 | No stop, and a lower minimum | 5 min | 0 to 10 min |
 | A 50-minute stop at 12:00, 15:07 or 18:20, for those who join once it has begun | 7, 13 and 4 min | 0 to 11 min |
+| The same stops, with the lines cleared as they begin | 12, 18 and 4 min | 0 to 9 min |
 | Any stop at 19:00, 19:15, 19:30 or 19:45, likewise, tried with a minimum of 4, 8 or 14 | 5 min | From 2 min below to 6 min above, or 10 at a minimum of 4 |
 | Return times paused, tried with Returns first and a minimum of 4 or 14 | 5 min, or 12 for the rush at opening, who all read one sign | 0 to 3 min |
 

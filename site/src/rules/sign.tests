@@ -66,10 +66,12 @@ fn walk_up_waits(
   settings: Settings,
   breaks_at: Int? = none,
   fault: Fault = :lift,
+  is_cleared: Bool = false,
 ) -> List<Wait> {
   var day = Day(crowd)
   while not day.is_over() {
     if breaks_at == day.now { day.stop(fault) }
+    if breaks_at == day.now and is_cleared { day.clear_lines(settings) }
     day.advance(settings)
   }
 
@@ -89,7 +91,7 @@ test "a low minimum or taking turns doesn't make the sign too hopeful" {
   expect tally_of(walk_up_waits(:busy, settings)).longer <= 5
 }
 
-// README.md gives the limits in these four tests.
+// README.md gives the limits in these five tests.
 test "with no stop, nobody waits more than a few minutes longer than the forecast" {
   set_time_limit(120s)
   settings = Settings { share: each(4..=14), merge: each(Merge.all) }
@@ -107,6 +109,15 @@ test "the forecast follows the waits through a breakdown and its backlog" {
   waits = walk_up_waits(each(Crowd.all), settings, breaks_at: breaks_at)
   tally = tally_of(waits)
   expect worst_overrun(waits) <= overrun and 0 <= tally.posted - tally.waited <= 11
+}
+
+test "the forecast follows the waits after a clearing" {
+  set_time_limit(120s)
+  (breaks_at, overrun) = each((120, 12), (307, 18), (500, 4))
+  settings = Settings { share: each(4..=14), merge: each(Merge.all) }
+  waits = walk_up_waits(each(Crowd.all), settings, breaks_at: breaks_at, is_cleared: true)
+  tally = tally_of(waits)
+  expect worst_overrun(waits) <= overrun and 0 <= tally.posted - tally.waited <= 9
 }
 
 test "a stop in the last hour leaves the forecast as close as on a day with none" {
