@@ -37,13 +37,15 @@ Those who were sent out come back like any other holders, but never forget. They
 
 The rules are in site/src/rules/. Beside that folder are the state (console.stet and logbook.stet) and views/. These are proved, for every call that returns:
 
-- **A party rides on one train.** All day long, a party is in one place at most: with a pass, in a line, or on a single train with a seat for every member. The only way out of a line is onto a train, and the day isn't over until the lines are empty. (day.stet, station.stet, train.stet)
+- **A party rides on one train.** All day long, a party is in one place at most: with a pass, in a line, or on a single train with a seat for every member. The only ways out of a line are onto a train and, in a clearing, with a pass. The day isn't over until the lines are empty. (day.stet, station.stet, train.stet)
 - **No row is overfilled.** (train.stet)
-- **The parties at the front of the walk-up and return lines always get the next train,** however large they are. (day.stet, station.stet)
+- **The parties at the front of the walk-up and return lines always get the next train,** however large they are, unless a clearing sends them out first. (day.stet, station.stet)
 - **A slot that's missed through a breakdown stays valid all day.** If the ride is stopped for any minute of an unused pass's slot, the pass is valid until closing. Its party has joined the return line by then, and keeps the pass until it does. No other pass is lost before its slot ends, or counts as a promise after that. (day.stet, book.stet, pass.stet)
-- **Nothing that the manager does between minutes costs anyone a pass or a place in line.** Stopping, extending and restarting change neither, and sending in a party adds only that party. (day.stet)
-- **New slots come only from what's left.** Each pass that's handed out, to the crowd or to your own party, fits beside the existing promises, the return line and the minimum in the settings: within its slot, between now and then, and over the rest of the day, with no seats counted before the repair is due to end. No slot gains a promise of the walk-up line's seats, or any promise while return times are paused. Your party gets the slot that it was offered. (day.stet, promises.stet, capacity.stet)
-- **The settings reach the trains and the sign.** A train leaves in each minute that the ride runs, loaded with the chosen minimum and merge. Before the merge shares out any seats, the walk-up line has had its minimum, or none of its first four parties fits. A party always fits a row with room for all of it, or two empty rows together. The sign is the chosen estimate plus the margin, rounded up, and it's what each walk-up guest is told. (day.stet, station.stet, train.stet, sign.stet)
+- **Nothing that the manager does between minutes costs anyone a pass, and only a clearing takes a place in line.** Stopping, extending and restarting change neither, and sending in a party adds only that party. (day.stet)
+- **Nobody loses their ride to a clearing.** Each party either stays in line with its waiting time, or holds one pass for all its members. The whole return line gets all-day ones. Such a pass never runs out: the party keeps it until it joins the return line. A press does nothing unless the ride is stopped before 20:00. (day.stet, clearing.stet)
+- **A clearing shuts the walk-up and single-rider entrances for just the rest of its stop.** Nobody joins those lines meanwhile, and no wait is posted. (day.stet)
+- **New slots come only from what's left.** Each return time that's handed out, to the crowd, to your own party or in a clearing, fits beside the existing promises, the return line and the minimum in the settings: within its slot, between now and then, and over the rest of the day, with no seats counted before the repair is due to end. No slot gains a promise of the walk-up line's seats, or any promise while return times are paused. Your party gets the slot that it was offered. (day.stet, promises.stet, capacity.stet)
+- **The settings reach the trains and the sign.** A train leaves in each minute that the ride runs, loaded with the chosen minimum and merge. Before the merge shares out any seats, the walk-up line has had its minimum, or none of its first four parties fits. A party always fits a row with room for all of it, or two empty rows together. While the entrance is open, the sign is the chosen estimate plus the margin, rounded up, and it's what each walk-up guest is told. (day.stet, station.stet, train.stet, sign.stet)
 
 The proofs stop at `Day`, the simulated day. They cover whatever settings it's given, and say nothing about what the page draws.
 
@@ -52,7 +54,8 @@ The proofs stop at `Day`, the simulated day. They cover whatever settings it's g
 - That the page gives the day the settings that are on the desk, and the page's controls, figures, tables and drawings.
 - That every seat that can safely be promised is offered, against a slow model.
 - How each merge shares out its seats, when five or six fit rows that are partly taken, and that each line keeps its order behind its front party.
-- That a day comes to an end with every guest accounted for, and that nobody gets in before their slot, or after it without a breakdown. The test follows every party through whole days of random stops, settings and parties of your own.
+- In a clearing: the order in which parties are tried, that each gets the kiosk's offer if there is one, and that those who stay keep their order, all against a slow model. Also the counts that the page gives beforehand, and the two totals.
+- That a day comes to an end with every guest accounted for, and that nobody gets in before their slot, or after it without a breakdown or a clearing. The test follows every party through whole days of random stops, clearings, settings and parties of your own.
 - That a reload brings back the same day.
 - The crowd, the last rider's wait, and the forecast. Your own parties don't change who comes, or their habits.
 
