@@ -8,6 +8,11 @@ It's written in Stet, whose pages are experimental, and has been tried only in C
     stet prove
     stet test
 
+## Open questions
+
+- Should "Half an hour later" work while return times are paused? It's refused, since no slot may gain a promise then.
+- If the slot half an hour on has no room, should a press go on to the next one that has? It's refused, so a press always means just 30 minutes.
+
 ## Using it
 
 You take over at noon on a busy Saturday. A train of five rows of four leaves every minute.
@@ -16,7 +21,7 @@ You take over at noon on a busy Saturday. A train of five rows of four leaves ev
 - **Clear the lines** during a stop, to send guests off with passes and shut the entrances.
 - **Set the merge:** the walk-up line's minimum seats, who gets the rest, and whether return times and the single-rider line are open.
 - **Set the sign** to a forecast or to the last rider's wait, with a safety margin if you like.
-- **Send in a party of your own,** and follow it on its ticket.
+- **Send in a party of your own,** and follow it on its ticket, where you can put off its return time.
 - **Play the day out,** and try it again from 10:00. Each crowd always brings the same guests, and the browser keeps your last 12 results. A reload brings back the tab's day and settings, paused. If the browser's storage is full, they're as they were last saved. A day ends with its tab, and a new tab starts afresh at noon.
 
 P pauses, S skips 15 minutes, and ? opens the guide. Point at a chart for its figures, or Tab to it and use the arrow keys.
@@ -32,6 +37,20 @@ It works while the ride is stopped and before 20:00, as often as you like. The p
 Those who were sent out come back like any other holders, but never forget. They ride as return riders, with their wait counted from when they rejoined, and have no part in the sign's score. Restarting takes no pass back.
 
 "Sent out with a pass" counts guests each time, with the average minutes that they had stood. "Hours in line" is all the time that guests stood in any line, counted when they board or are sent out, to the nearest hour. Days that were saved before these existed show "–".
+
+## Half an hour later
+
+While your party holds a pass, this button on its ticket moves its return time back by 30 minutes, as often as you like. That includes a return time from a clearing. The old seats are released at once, and only a stop in the new slot makes the pass an all-day one. From then on the ticket names the time that the party was first given. The crowd never moves its times.
+
+A moved time is a new promise, so it comes only from what's left. The button is disabled, the ticket gives the first of these reasons, and the party keeps what it has, if:
+
+1. The pass is already valid all day.
+2. The new slot would run past 20:00.
+3. Return times are paused.
+4. The new slot would begin before the repair is due to end.
+5. The new slot hasn't a free seat for every member, once the party's old seats are released.
+
+A pass becomes an all-day one when a stopped minute of its slot has passed, so it can still be moved in the minute that the stop begins. Of the parties that reach the gate in one minute, a moved one goes behind those who already had that slot.
 
 ## The rules, and what's proved
 
