@@ -4,6 +4,12 @@ import ./clock { Slot, closing, slot_end, slot_minutes, slot_start }
 import ./party { Party, PartySize, Visit, visits_of }
 import ./pass { Pass, passes_of }
 
+// A return time is put off by half an hour at a time.
+const slots_later = 30 / slot_minutes
+
+// Why a return time can't be put off.
+pub type Obstacle = all_day | past_closing | paused | repair | no_room
+
 // Only the functions here can add a pass, change one or take one away.
 pub type Book { pub readonly passes: List<Pass> }
 
@@ -62,6 +68,27 @@ pub fn Book.issue_all_day(edit self, line: [Visit], now: Size) {
     is_all_day: true,
     is_sent_out: true,
   }))
+}
+
+// A later time is a new promise, so it has to fit beside everyone else's like any other.
+pub fn Book.obstacle(self, pass: Pass, outlook: Outlook, is_issuing: Bool) -> Obstacle? {
+  if pass.is_all_day { return :all_day }
+  slot = Slot.of(pass.slot + slots_later) else return :past_closing
+  if not is_issuing { return :paused }
+  if slot_start(slot) < outlook.running_from { return :repair }
+  others = @passes.filter(other => other.party != pass.party)
+  if plan(others, outlook)[slot].free < pass.party.size { :no_room } else { none }
+}
+
+// Puts off a pass, and returns false if it can't. The pass goes to the back of the book, which is
+// the order at the gate, so that it gets ahead of nobody who already has the later slot.
+pub fn Book.postpone(edit self, pass: Pass, outlook: Outlook, is_issuing: Bool) -> Bool {
+  proved require @passes.has(pass)
+
+  if @obstacle(pass, outlook, is_issuing) is not none { return false }
+  @passes.retain(other => other.party != pass.party)
+  @passes.push(Pass { ..pass, slot: pass.slot + slots_later })
+  true
 }
 
 // Takes the passes of those who have come to the gate, if they're valid.
