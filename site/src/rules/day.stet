@@ -1,5 +1,5 @@
 // A simulated day at the ride, a minute at a time. One train leaves in each minute that it runs.
-import ./book { Book }
+import ./book { Book, Obstacle }
 import ./capacity { Outlook, booked_in, can_promise }
 import ./clearing { Clearing, clear }
 import ./clock { Slot, closing, slot_end, slot_start }
@@ -32,6 +32,7 @@ pub data SentOut { time: Size, visit: Visit }
 
 // `signs` has the wait that was posted in each minute so far, or none if the entrances were shut.
 // `turned_away` counts the guests who took no return time, and wouldn't or couldn't stand in line.
+// `moved_from` has the slot that was first given to each party that has put off its return time.
 pub type Day {
   pub readonly crowd: Crowd,
   pub readonly now: Size = 0,
@@ -40,6 +41,7 @@ pub type Day {
   pub readonly stops: List<Stop> = [],
   pub readonly departures: List<Departure> = [],
   pub readonly sent_out: List<SentOut> = [],
+  pub readonly moved_from: Map<Party, Slot> = Map(),
   pub readonly signs: List<Int?> = [],
   pub readonly turned_away: Int = 0,
   last_walk_up_wait: Size = 0,
@@ -64,7 +66,9 @@ pub type Day {
   // takes a place in a line. These cover any method that's added later, and each exception says
   // just what it changes.
   claim every pub method except [advance] { @now == old @now and @departures == old @departures }
-  claim every pub method except [advance, send_for_slot, clear_lines] { @book == old @book }
+  claim every pub method except [advance, send_for_slot, postpone, clear_lines] {
+    @book == old @book
+  }
   claim every pub method except [advance, send_to_line, clear_lines] { @lines == old @lines }
   // Only a clearing shuts the entrances, and they stay shut for just as long as its stop lasts.
   claim every pub method except [clear_lines] { @is_shut() == (old @is_shut() and @is_stopped()) }
@@ -417,6 +421,20 @@ pub fn Day.send_for_slot(edit self, size: PartySize, settings: Settings) -> Part
   party = @your_new_party(size)
   _ = try @offer_slot(party, closing, settings)
   party
+}
+
+// Why a pass can't be put off just now, or none if it can.
+pub fn Day.obstacle(self, pass: Pass, settings: Settings) -> Obstacle? {
+  @book.obstacle(pass, @outlook(settings), settings.is_issuing)
+}
+
+// Moves a party's return time back by half an hour, if it has one and nothing stands in the way.
+pub fn Day.postpone(edit self, party: Party, settings: Settings) {
+  pass = @book.passes.first_where(held => held.party == party) else return
+  outlook = @outlook(settings)
+  if @book.postpone(pass, outlook, settings.is_issuing) and not @moved_from.has(party) {
+    @moved_from[party] = pass.slot
+  }
 }
 
 fn Day.new_party(edit self, size: PartySize) -> Party {

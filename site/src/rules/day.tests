@@ -221,6 +221,20 @@ test "a restart in the same minute takes no pass back, and its holders drift bac
   expect all_day_seats(day.book.passes) == 0
 }
 
+test "a pass can be put off once its slot has begun, until a stopped minute makes it all-day" {
+  var day = Day(:quiet)
+  party = day.send_for_slot(2, usual) else panic("there's a slot")
+  run(edit day, 16)
+  day.stop(:sensor)
+  is_too_late = each(false, true)
+  if is_too_late { run(edit day, 1) }
+  day.postpone(party, usual)
+  run(edit day, 10)
+  expect day.book.passes.filter(pass => pass.party == party)
+    == [Pass { party, slot: if is_too_late { 1 } else { 3 }, is_all_day: is_too_late }]
+  expect day.moved_from.has(party) != is_too_late
+}
+
 type Move =
   | wait(u8)
   | stop(Fault)
@@ -230,6 +244,7 @@ type Move =
   | choose(Settings)
   | stand(PartySize)
   | take_slot(PartySize)
+  | postpone
 
 // What someone who watched the ride all day would have noted. `owed` has each party that stood in
 // a line or had its slot broken into, `sent_from_returns` has those that were sent out of the
@@ -314,6 +329,44 @@ fn clear_watched(edit day: Day, settings: Settings, edit notes: Notes) {
   }
 }
 
+// The seats that a slot has free, counted a train at a time: it can take as many as the tightest
+// run of slots that ends with it, and no more than the whole day has left.
+fn slow_room(day: Day, passes: [Pass], slot: Int, settings: Settings) -> Int {
+  var spare = List.filled(40, 0)
+  for minute in max(day.now, day.reopens_at())..600 { spare[minute / 15] += 18 - settings.share }
+  spare[0] -= headcount(day.lines.returning)
+  for pass in passes {
+    spare[if pass.is_all_day { 0 } else { pass.slot }] -= pass.party.size
+  }
+
+  var room = spare.sum()
+  for first in 0..=slot { room = min(room, spare[first..slot + 1].sum()) }
+  room
+}
+
+// Presses "Half an hour later" for each party of the visitor's own, as README.md words it.
+fn postpone_watched(edit day: Day, settings: Settings, edit notes: Notes) {
+  for party in (notes.slots.keys() + day.lines.walk_up.map(visit => visit.party)) {
+    if not party.is_yours { continue }
+    before = copy day
+    day.postpone(party, settings)
+    others = before.book.passes.filter(pass => pass.party != party)
+    if before.book.passes.first_where(pass => pass.party == party) is some(pass)
+        and not pass.is_all_day
+        and pass.slot * 15 + 45 <= 600
+        and settings.is_issuing
+        and pass.slot * 15 + 30 >= before.reopens_at()
+        and slow_room(before, others, pass.slot + 2, settings) >= party.size {
+      expect day.book.passes == others + [Pass { ..pass, slot: pass.slot + 2 }]
+      expect day.moved_from.get(party) == (before.moved_from.get(party) else pass.slot)
+      expect day.lines == before.lines
+      notes.slots[party] = pass.slot + 2
+    } else {
+      expect day == before
+    }
+  }
+}
+
 fn play_watched(crowd: Crowd, moves: [Move]) -> (Day, Notes) {
   var day = Day(crowd), settings = usual, notes = Notes {}
   for move in moves {
@@ -326,6 +379,7 @@ fn play_watched(crowd: Crowd, moves: [Move]) -> (Day, Notes) {
       :choose(chosen) => settings = chosen
       :stand(size) => if day.send_to_line(size, settings) is not none { notes.guests += size }
       :take_slot(size) => if day.send_for_slot(size, settings) is not none { notes.guests += size }
+      :postpone => postpone_watched(edit day, settings, edit notes)
     }
 
     notes.look_at(day)
@@ -374,6 +428,7 @@ test "a day with every kind of move costs nobody their ride" {
   moves: List<Move> = [
     :wait(100),
     :take_slot(6),
+    :postpone,
     :stand(5),
     :stop(:lift),
     :take_slot(1),
@@ -452,6 +507,20 @@ test "whenever the lines are cleared, everyone who's owed a ride gets one, once"
   var moves = List<Move>()
   for (minutes, fault, settings, then) in rounds {
     moves.extend([:wait(minutes), :stop(fault), :choose(settings), :clear, then])
+  }
+
+  expect_everyone_rides(crowd, moves)
+}
+
+// Drawn moves seldom put off a pass that's still held, so each round here does.
+test "whenever a return time is put off, everyone who's owed a ride gets one, once" (
+  crowd: Crowd,
+  rounds: List<(PartySize, u8, Move)>,
+) {
+  set_time_limit(120s)
+  var moves = List<Move>()
+  for (size, minutes, then) in rounds {
+    moves.extend([:take_slot(size), :wait(minutes % 90), then, :postpone, :postpone])
   }
 
   expect_everyone_rides(crowd, moves)
