@@ -41,6 +41,12 @@ pub live standing = report.tally_standing(@waits, @day.sent_out)
 pub live yours = if @shift.your_party is some(party) { whereabouts.find(@day, party) } else { none }
 pub live yours_sent_out = @day.sent_out.last_where(sent => sent.visit.party == @shift.your_party)
 
+pub live yours_moved_from = if @shift.your_party is some(party) {
+  @day.moved_from.get(party)
+} else {
+  none
+}
+
 fn morning() -> Diary {
   Diary { crowd: :busy, moves: List.filled(takeover_time, Move.let_a_minute_pass) }
 }
@@ -70,6 +76,8 @@ pub fn clear_lines() { make(:clear_lines) }
 pub fn send_to_line(size: PartySize) { make(:send_to_line(size)) }
 
 pub fn send_for_slot(size: PartySize) { make(:send_for_slot(size)) }
+
+pub fn postpone() { make(:postpone) }
 
 pub fn show_dialog(shown: OpenDialog?) { @dialog = shown }
 

@@ -27,6 +27,7 @@ test "whichever control was pressed last, a reload shows the same page" {
   tab = open_paused()
   for label in [
     "Take 13:00–13:15",
+    "Half an hour later",
     "Stuck restraint, 25 min",
     "Needs 15 min more",
     "Clear the lines",

@@ -18,6 +18,7 @@ pub type Move =
   | clear_lines
   | send_to_line(PartySize)
   | send_for_slot(PartySize)
+  | postpone
 
 pub Move is Json
 
@@ -50,5 +51,6 @@ pub fn Shift.make(edit self, move: Move) {
     :clear_lines => @day.clear_lines(@settings)
     :send_to_line(size) => @your_party = @day.send_to_line(size, @settings)
     :send_for_slot(size) => @your_party = @day.send_for_slot(size, @settings)
+    :postpone => if @your_party is some(party) { @day.postpone(party, @settings) }
   }
 }

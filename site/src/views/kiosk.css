@@ -22,3 +22,9 @@
 }
 
 .headline { padding-block: 8px 2px; color: #b3242b; font: 700 22px var(--font-lamps) }
+
+.postpone { display: grid; justify-items: center; margin-block: 8px 4px }
+.postpone button { border-color: #33260f; background: #33260f; color: #fbefd3 }
+.postpone button:hover:enabled { background: #5a4420 }
+.postpone button:focus-visible { outline: 2px solid #b3242b; outline-offset: 2px }
+.postpone span:not(:empty) { margin-top: 4px; font-style: italic }

@@ -1,7 +1,9 @@
 // Sends in a party of the visitor's own, and follows it on a ticket.
 import ../console
+import ../rules/book { Obstacle }
 import ../rules/clock { closing, slot_text, time_text }
 import ../rules/party { PartySize, Visit, largest_party }
+import ../rules/pass { Pass }
 import ../rules/train { Seating }
 import ../rules/whereabouts { Whereabouts }
 
@@ -71,10 +73,39 @@ view Ticket(yours: Whereabouts) {
         detail={ride_text(seating, time)}
       />
     }
+    // The button comes first, so that it stays under the pointer as the next line appears.
+    if yours is :holding(pass) { <Postpone pass={pass}/> }
+    if console.yours_moved_from is some(slot) { <p>"Moved from {slot_text(slot)}"</p> }
     if console.yours_sent_out is some(sent) {
       <p>"You were sent out at {time_text(sent.time)}, when the lines were cleared."</p>
     }
   </div>
+}
+
+view Postpone(pass: Pass) {
+  live obstacle = console.day.obstacle(pass, console.settings)
+
+  <div class="postpone">
+    <button
+      class="small"
+      aria-describedby="obstacle"
+      disabled={@obstacle is not none}
+      on.click={console.postpone()}
+    >
+      "Half an hour later"
+    </button>
+    <span id="obstacle">
+      if @obstacle is some(obstacle) { {obstacle_text(obstacle)} }
+    </span>
+  </div>
+}
+
+table obstacle_text(obstacle: Obstacle) -> Str {
+  :all_day      => "An all-day pass has no time to move."
+  :past_closing => "A later time would be past closing."
+  :paused       => "Return times are paused."
+  :repair       => "The repair runs into the later slot."
+  :no_room      => "The later slot has no room for your party."
 }
 
 view Print(size: PartySize, headline: Str, detail: Str) {

@@ -64,3 +64,15 @@ test "planned seats are striped, on the bars and in the legend" {
   expect tab.texts(css("#seats .legend li:not(.planned)"))
     == ["Walk-up", "Return time", "Backlog", "Single rider", "Stopped"]
 }
+
+test "a time that's put off takes its seats along, and frees the old ones" {
+  tab = open_paused()
+  tab.click("Take 13:00–13:15")
+  expect tip(tab, 12)
+    == "13:00–13:15: 120 kept for walk-ups, 103 promised, 6 held for the backlog, 41 free"
+  expect tip(tab, 14) == "13:30–13:45: 120 kept for walk-ups, 150 free"
+  tab.click("Half an hour later")
+  expect tip(tab, 12)
+    == "13:00–13:15: 120 kept for walk-ups, 99 promised, 6 held for the backlog, 45 free"
+  expect tip(tab, 14) == "13:30–13:45: 120 kept for walk-ups, 4 promised, 146 free"
+}
