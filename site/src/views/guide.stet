@@ -52,6 +52,10 @@ view Guide() {
     <p>
       "While the ride is stopped, and before 20:00, you can send guests off with passes. The return line gets all-day ones. Walk-up and single riders get the next return times, longest standing first, and keep their places if there's none. Those two entrances then stay shut until the stop ends. Everyone who's sent out comes back, and the time that they stood still counts in the hours in line."
     </p>
+    <h3>"Putting off your return time"</h3>
+    <p>
+      "While your own party holds a return time, press “Half an hour later” on its ticket to move it back by 30 minutes, as often as you like. Its old seats go back on offer. If the later slot can't be had, the ticket says why, and your party keeps its time."
+    </p>
     <h3>"Things to try"</h3>
     <ul>
       <li>"Break the lift motor, and watch the backlog eat the afternoon's free slots."</li>

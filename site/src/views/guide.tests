@@ -1,4 +1,4 @@
-import test_tabs { open_tab, wait }
+import test_tabs { css, open_tab, wait }
 import ../helpers { clock_of }
 
 with test_tabs
@@ -11,6 +11,7 @@ test "the keys do what the guide says" {
   expect clock_of(tab) == "12:15"
   tab.press("?")
   expect tab.is_visible("You run the Kestrel") and tab.is_visible("Clearing the lines")
+  expect tab.has_text(css("dialog"), "Half an hour later")
 }
 
 test "the day waits while someone reads a dialog" {
