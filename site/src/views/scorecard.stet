@@ -20,7 +20,7 @@ pub view Scorecard() {
     <Total
       label="Walked away"
       figure={console.day.turned_away.with_commas()}
-      note="put off by the sign"
+      note="put off by the sign or a shut entrance"
     />
     <Total
       label="Sent out with a pass"

@@ -23,7 +23,7 @@ test "the totals match a count of the guests, one by one" with test_tabs {
   expect tab.texts(css(".totals dd"))
     == expected + [
       day.turned_away.with_commas(),
-      "put off by the sign",
+      "put off by the sign or a shut entrance",
       "0",
       "by clearing the lines",
       hours.with_commas(),
