@@ -5,36 +5,39 @@ import ../rules/report { Tally, fair_margin, percent_filled }
 pub view Scorecard() {
   (tallies, standing) = (console.tallies, console.standing)
 
-  <dl class="totals">
-    <Total
-      label="Riders"
-      figure={tallies.riders.with_commas()}
-      note={
-        percent_filled(console.day.departures).map(percent => "{percent}% of seats filled")
-          else "no train has left yet"
-      }
-    />
-    <LineTotal label="Walk-up wait" tally={tallies.walk_up} class="entry-walk_up"/>
-    <LineTotal label="Return wait" tally={tallies.returning} class="entry-return_time"/>
-    <LineTotal label="Single-rider wait" tally={tallies.singles} class="entry-single"/>
-    <Total
-      label="Walked away"
-      figure={console.day.turned_away.with_commas()}
-      note="put off by the sign or a shut entrance"
-    />
-    <Total
-      label="Sent out with a pass"
-      figure={standing.sent_out.with_commas()}
-      note={
-        standing.stood.map(minutes => "stood {minutes} min on average") else "by clearing the lines"
-      }
-    />
-    <Total
-      label="Hours in line"
-      figure={standing.hours.with_commas()}
-      note="for all guests together"
-    />
-  </dl>
+  <div class="totals-frame">
+    <dl class="totals">
+      <Total
+        label="Riders"
+        figure={tallies.riders.with_commas()}
+        note={
+          percent_filled(console.day.departures).map(percent => "{percent}% of seats filled")
+            else "no train has left yet"
+        }
+      />
+      <LineTotal label="Walk-up wait" tally={tallies.walk_up} class="entry-walk_up"/>
+      <LineTotal label="Return wait" tally={tallies.returning} class="entry-return_time"/>
+      <LineTotal label="Single-rider wait" tally={tallies.singles} class="entry-single"/>
+      <Total
+        label="Walked away"
+        figure={console.day.turned_away.with_commas()}
+        note="put off by the sign or a shut entrance"
+      />
+      <Total
+        label="Sent out with a pass"
+        figure={standing.sent_out.with_commas()}
+        note={
+          standing.stood.map(minutes => "stood {minutes} min on average")
+            else "by clearing the lines"
+        }
+      />
+      <Total
+        label="Hours in line"
+        figure={standing.hours.with_commas()}
+        note="for all guests together"
+      />
+    </dl>
+  </div>
   if tallies.walk_up is some(tally) { <Honesty tally={tally}/> }
 }
 

@@ -82,3 +82,29 @@ test "the closing report shows what clearing at noon saves" with test_tabs {
   figures = tab.texts(css("dialog .figure"))
   expect figures[0] == riders and figures[5..] == [sent_out, hours]
 }
+
+// How many totals are on each row.
+fn rows_in(tab: BrowserTab, within: Str) -> List<Int> {
+  var rows = Map<Text, Int>()
+  for nth in 1..=7 {
+    top = tab.bounding_box(css("{within} .totals > :nth-child({nth})")).y
+    rows.get_or_insert(top.to_fixed(0), 0) += 1
+  }
+
+  rows.values()
+}
+
+test "no total is alone on its row on a laptop, in the panel or in the closing report"
+    with test_tabs {
+  set_time_limit(120s)
+  tab = open_paused()
+  tab.resize(1440, 800)
+  expect rows_in(tab, ".panel") == [7]
+  for width in [1024, 1200, 1280] {
+    tab.resize(width, 800)
+    expect rows_in(tab, ".panel") == [4, 3]
+  }
+
+  tab.click("Run to close")
+  expect rows_in(tab, "dialog") == [4, 3]
+}
