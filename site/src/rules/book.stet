@@ -1,8 +1,8 @@
 // The book of return times that have been handed out and not yet used.
-import ./capacity { Outlook, booked_in, can_promise, plan }
-import ./clock { Slot, closing, slot_end, slot_minutes, slot_start }
+import ./capacity { Outlook, booked_in, can_promise, plan, planned_seats }
+import ./clock { Slot, closing, slot_count, slot_end, slot_minutes, slot_start }
 import ./party { Party, PartySize, Visit, visits_of }
-import ./pass { Pass, passes_of }
+import ./pass { Pass, others_than, passes_of, takes_out_one }
 
 // A return time is put off by half an hour at a time.
 const slots_later = 30 / slot_minutes
@@ -72,6 +72,18 @@ pub fn Book.issue_all_day(edit self, line: [Visit], now: Size) {
 
 // A later time is a new promise, so it has to fit beside everyone else's like any other.
 pub fn Book.obstacle(self, pass: Pass, outlook: Outlook, is_issuing: Bool) -> Obstacle? {
+  claim if result is none {
+    is_issuing
+      and not pass.is_all_day
+      and pass.slot + slots_later < slot_count
+      and can_promise(
+        others_than(pass.party, @passes),
+        outlook,
+        pass.slot + slots_later,
+        pass.party.size,
+      )
+  }
+
   if pass.is_all_day { return :all_day }
   slot = Slot.of(pass.slot + slots_later) else return :past_closing
   if not is_issuing { return :paused }
@@ -83,9 +95,24 @@ pub fn Book.obstacle(self, pass: Pass, outlook: Outlook, is_issuing: Bool) -> Ob
 // Puts off a pass, and returns false if it can't. The pass goes to the back of the book, which is
 // the order at the gate, so that it gets ahead of nobody who already has the later slot.
 pub fn Book.postpone(edit self, pass: Pass, outlook: Outlook, is_issuing: Bool) -> Bool {
-  proved require @passes.has(pass)
+  proved require @passes.has(pass) and passes_of(@passes, pass.party.id) == 1
+  claim result == (old @obstacle(pass, outlook, is_issuing) is none)
+  claim if result {
+    @passes
+      == others_than(pass.party, old @passes) + [Pass { ..pass, slot: pass.slot + slots_later }]
+  } else {
+    identical(self, old self)
+  }
+
+  claim others_than(pass.party, @passes) == others_than(pass.party, old @passes)
+  claim every id: Int { passes_of(@passes, id) == passes_of(old @passes, id) }
+  claim every slot: Slot {
+    booked_in(@passes, slot) <= booked_in(old @passes, slot)
+      or is_issuing and booked_in(@passes, slot) <= slot_minutes * (planned_seats - outlook.share)
+  }
 
   if @obstacle(pass, outlook, is_issuing) is not none { return false }
+  proof takes_out_one(@passes, pass)
   @passes.retain(other => other.party != pass.party)
   @passes.push(Pass { ..pass, slot: pass.slot + slots_later })
   true

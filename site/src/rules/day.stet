@@ -7,7 +7,7 @@ import ./crowd { Arrival, Crowd, has_come_back }
 import ./party {
   Entry, Party, PartySize, Visit, headcount, reordering_keeps_visits, returning_guests, visits_of,
 }
-import ./pass { Pass, has_sent_out, passes_of }
+import ./pass { Pass, has_sent_out, others_than, passes_of, takes_out_one }
 import ./promises { adds_only_what_fits, all_day_from, are_held, fit_from, spares_the_minimum }
 import ./settings { Settings }
 import ./sign
@@ -425,12 +425,48 @@ pub fn Day.send_for_slot(edit self, size: PartySize, settings: Settings) -> Part
 
 // Why a pass can't be put off just now, or none if it can.
 pub fn Day.obstacle(self, pass: Pass, settings: Settings) -> Obstacle? {
+  claim (result == :all_day) == pass.is_all_day
+  claim (result == :past_closing) == (not pass.is_all_day and slot_end(pass.slot) + 30 > closing)
+
   @book.obstacle(pass, @outlook(settings), settings.is_issuing)
 }
 
 // Moves a party's return time back by half an hour, if it has one and nothing stands in the way.
 pub fn Day.postpone(edit self, party: Party, settings: Settings) {
+  // The party still holds just one pass, for all of it, and nobody else's changes.
+  claim if old @book.passes.any(held => held.party == party) {
+    passes_of(@book.passes, party.id) == 1 and @book.passes.any(held => held.party == party)
+  } else {
+    identical(self, old self)
+  }
+
+  claim others_than(party, @book.passes) == others_than(party, old @book.passes)
+
+  // Either nothing changes, or the pass moves by just 30 minutes, into seats that were left.
+  claim every held in old @book.passes {
+    if held.party == party {
+      if old @obstacle(held, settings) is none {
+        others = others_than(party, old @book.passes)
+        @book.passes.last() is some(moved)
+          and @book.passes == others + [Pass { ..held, slot: moved.slot }]
+          and slot_start(moved.slot) == slot_start(held.slot) + 30
+          and can_promise(others, @outlook(settings), moved.slot, party.size)
+          and @moved_from.get(party) == (old @moved_from.get(party) else held.slot)
+      } else {
+        identical(self, old self)
+      }
+    }
+  }
+
+  // No press costs anyone an all-day pass, or the walk-up line its seats.
+  claim every held in old @book.passes {
+    if held.is_all_day { @book.passes.has(held) }
+  }
+
+  claim spares_the_minimum(old @book.passes, @book.passes, settings)
+
   pass = @book.passes.first_where(held => held.party == party) else return
+  proof takes_out_one(@book.passes, pass)
   outlook = @outlook(settings)
   if @book.postpone(pass, outlook, settings.is_issuing) and not @moved_from.has(party) {
     @moved_from[party] = pass.slot

@@ -27,3 +27,22 @@ pub spec fn has_sent_out(passes: [Pass], party: Party) -> Bool {
 }
 
 pub spec fn passes_of(passes: [Pass], id: Int) -> Int { passes.count(pass => pass.party.id == id) }
+
+pub spec fn others_than(party: Party, passes: [Pass]) -> [Pass] {
+  passes.filter(pass => pass.party != party)
+}
+
+// Taking out a party's only pass leaves it with none, and everyone else with what they had.
+pub proof fn takes_out_one(passes: [Pass], pass: Pass) {
+  require passes.has(pass) and passes_of(passes, pass.party.id) == 1
+  claim every held in passes {
+    if held.party.id == pass.party.id { held == pass }
+  }
+
+  claim every id: Int {
+    passes_of(others_than(pass.party, passes), id)
+      == if id == pass.party.id { 0 } else { passes_of(passes, id) }
+  }
+
+  if passes[0] != pass { takes_out_one(passes[1..], pass) }
+}
