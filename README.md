@@ -63,7 +63,8 @@ The rules are in site/src/rules/. Beside that folder are the state (console.stet
 - **Nothing that the manager does between minutes costs anyone a pass, and only a clearing takes a place in line.** Stopping, extending and restarting change neither, and sending in a party adds only that party. (day.stet)
 - **Nobody loses their ride to a clearing.** Each party either stays in line with its waiting time, or holds one pass for all its members. The whole return line gets all-day ones. Such a pass never runs out: the party keeps it until it joins the return line. A press does nothing unless the ride is stopped before 20:00. (day.stet, clearing.stet)
 - **A clearing shuts the walk-up and single-rider entrances for just the rest of its stop.** Nobody joins those lines meanwhile, and no wait is posted. (day.stet)
-- **New slots come only from what's left.** Each return time that's handed out, to the crowd, to your own party or in a clearing, fits beside the existing promises, the return line and the minimum in the settings: within its slot, between now and then, and over the rest of the day, with no seats counted before the repair is due to end. No slot gains a promise of the walk-up line's seats, or any promise while return times are paused. Your party gets the slot that it was offered. (day.stet, promises.stet, capacity.stet)
+- **Putting off a return time leaves your party one pass, for all of it, and changes nobody else's pass or place in line.** A press either moves the pass by just 30 minutes and keeps the first time on record, or changes nothing. It moves whenever the day gives no reason against it, and never moves an all-day pass or runs past 20:00. The party is still in one place at most, so it never rides twice. (day.stet, book.stet)
+- **New slots come only from what's left.** Each return time that's handed out, to the crowd, to your own party, in a clearing or by putting one off, fits beside the existing promises, the return line and the minimum in the settings: within its slot, between now and then, and over the rest of the day, with no seats counted before the repair is due to end. No slot gains a promise of the walk-up line's seats, or any promise while return times are paused. Your party gets the slot that it was offered. (day.stet, promises.stet, capacity.stet)
 - **The settings reach the trains and the sign.** A train leaves in each minute that the ride runs, loaded with the chosen minimum and merge. Before the merge shares out any seats, the walk-up line has had its minimum, or none of its first four parties fits. A party always fits a row with room for all of it, or two empty rows together. While the entrance is open, the sign is the chosen estimate plus the margin, rounded up, and it's what each walk-up guest is told. (day.stet, station.stet, train.stet, sign.stet)
 
 The proofs stop at `Day`, the simulated day. They cover whatever settings it's given, and say nothing about what the page draws.
@@ -74,7 +75,8 @@ The proofs stop at `Day`, the simulated day. They cover whatever settings it's g
 - That every seat that can safely be promised is offered, against a slow model.
 - How each merge shares out its seats, when five or six fit rows that are partly taken, and that each line keeps its order behind its front party.
 - In a clearing: the order in which parties are tried, that each gets the kiosk's offer if there is one, and that those who stay keep their order, all against a slow model. Also the counts that the page gives beforehand, and the two totals.
-- That a day comes to an end with every guest accounted for, and that nobody gets in before their slot, or after it without a breakdown or a clearing. The test follows every party through whole days of random stops, clearings, settings and parties of your own.
+- That a return time is refused a move only for the five reasons above, against a slow model. Also that the button moves only your own party, and what the ticket says.
+- That a day comes to an end with every guest accounted for, and that nobody gets in before their slot, or after it without a breakdown or a clearing. The test follows every party through whole days of random stops, clearings, settings, parties of your own and moved times.
 - That a reload brings back the same day.
 - The crowd, the last rider's wait, and the forecast. Your own parties don't change who comes, or their habits.
 
