@@ -56,18 +56,23 @@ A pass becomes an all-day one when a stopped minute of its slot has passed, so i
 
 The rules are in site/src/rules/. Beside that folder are the state (console.stet and logbook.stet) and views/. These are proved, for every call that returns:
 
-- **A party rides on one train.** All day long, a party is in one place at most: with a pass, in a line, or on a single train with a seat for every member. The only ways out of a line are onto a train and, in a clearing, with a pass. The day isn't over until the lines are empty. (day.stet, station.stet, train.stet)
+- **A party rides on one train.** A party is never in two places at once, so it never rides twice. Its train has a seat for every member. It leaves a line only by boarding, or with a pass in a clearing, and the day isn't over until the lines are empty. (day.stet, station.stet, train.stet)
 - **No row is overfilled.** (train.stet)
 - **The parties at the front of the walk-up and return lines always get the next train,** however large they are, unless a clearing sends them out first. (day.stet, station.stet)
-- **A slot that's missed through a breakdown stays valid all day.** If the ride is stopped for any minute of an unused pass's slot, the pass is valid until closing. Its party has joined the return line by then, and keeps the pass until it does. No other pass is lost before its slot ends, or counts as a promise after that. (day.stet, book.stet, pass.stet)
-- **Nothing that the manager does between minutes costs anyone a pass, and only a clearing takes a place in line.** Stopping, extending and restarting change neither, and sending in a party adds only that party. (day.stet)
-- **Nobody loses their ride to a clearing.** Each party either stays in line with its waiting time, or holds one pass for all its members. The whole return line gets all-day ones. Such a pass never runs out: the party keeps it until it joins the return line. A press does nothing unless the ride is stopped before 20:00. (day.stet, clearing.stet)
+- **A slot that's missed through a breakdown stays valid all day.** If the ride is stopped for any minute of an unused pass's slot, the party keeps the pass until it joins the return line, which it does by closing. Any other pass is kept until it's used or its slot ends, and holds no seats after that. (day.stet, book.stet, pass.stet)
+- **Nothing that the manager does costs anyone a pass, and only a clearing takes away a place in line.** Stopping, extending and restarting leave the passes and the lines as they are. Sending in a party adds only that party. (day.stet)
+- **Nobody loses their ride to a clearing.** Each party either stays in line with its waiting time, or gets one pass for all its members, which it keeps until it joins the return line. Everyone in the return line gets an all-day pass. "Clear the lines" does nothing unless the ride is stopped and it's before 20:00. (day.stet, clearing.stet)
 - **A clearing shuts the walk-up and single-rider entrances for just the rest of its stop.** Nobody joins those lines meanwhile, and no wait is posted. (day.stet)
-- **Putting off a return time leaves your party one pass, for all of it, and changes nobody else's pass or place in line.** A press either moves the pass by just 30 minutes and keeps the first time on record, or changes nothing. It moves whenever the day gives no reason against it, and never moves an all-day pass or runs past 20:00. The party is still in one place at most, so it never rides twice. (day.stet, book.stet)
-- **New slots come only from what's left.** Each return time that's handed out, to the crowd, to your own party, in a clearing or by putting one off, fits beside the existing promises, the return line and the minimum in the settings: within its slot, between now and then, and over the rest of the day, with no seats counted before the repair is due to end. No slot gains a promise of the walk-up line's seats, or any promise while return times are paused. Your party gets the slot that it was offered. (day.stet, promises.stet, capacity.stet)
-- **The settings reach the trains and the sign.** A train leaves in each minute that the ride runs, loaded with the chosen minimum and merge. Before the merge shares out any seats, the walk-up line has had its minimum, or none of its first four parties fits. A party always fits a row with room for all of it, or two empty rows together. While the entrance is open, the sign is the chosen estimate plus the margin, rounded up, and it's what each walk-up guest is told. (day.stet, station.stet, train.stet, sign.stet)
+- **Putting off a return time leaves your party one pass for all its members, and changes nobody else's pass or place in line.** A press either moves the pass by just 30 minutes, or changes nothing. It never moves an all-day pass, or one that would then run past 20:00. (day.stet, book.stet)
+- **New slots come only from what's left** after the existing promises, the return line and the walk-up minimum. There must be room within the slot, between now and then, and over the rest of the day, counting no seats before a repair is due to end. That holds for the crowd, your own party, a clearing and a moved time, and none is given a slot while return times are paused. A clearing's all-day passes need no room, since they replace places in the return line. Your party gets the slot that it was offered. (day.stet, promises.stet, capacity.stet)
+- **Trains are loaded by the chosen minimum and merge.** One leaves in each minute that the ride runs. Before the merge shares out any seats, the walk-up line has had its minimum, unless none of its first four parties fits. A party always fits if one row has room for all of it, or two rows together are empty. (day.stet, station.stet, train.stet)
+- **The sign is the chosen estimate plus the margin, rounded up,** while the entrance is open. That's what each walk-up guest is told. (day.stet, sign.stet)
 
-The proofs stop at `Day`, the simulated day. They cover whatever settings it's given, and say nothing about what the page draws.
+The proofs leave out three things:
+
+- **The page.** They cover the simulated day under any settings, and not what the page draws.
+- **Needless refusals.** They show that a slot is given or moved only if there's room. That it isn't refused without cause is only tested.
+- **How long anyone waits.** A pass gets its party into the return line, where it can still wait an hour or more after a stop.
 
 ## What's only tested
 
@@ -75,7 +80,7 @@ The proofs stop at `Day`, the simulated day. They cover whatever settings it's g
 - That every seat that can safely be promised is offered, against a slow model.
 - How each merge shares out its seats, when five or six fit rows that are partly taken, and that each line keeps its order behind its front party.
 - In a clearing: the order in which parties are tried, that each gets the kiosk's offer if there is one, and that those who stay keep their order, all against a slow model. Also the counts that the page gives beforehand, and the two totals.
-- That a return time is refused a move only for the five reasons above, against a slow model. Also that the button moves only your own party, and what the ticket says.
+- That a return time is refused a move only for the five reasons above, against a slow model. Also that the button moves only your own party, and what the ticket says, including that "Moved from" goes on naming the first time.
 - That a day comes to an end with every guest accounted for, and that nobody gets in before their slot, or after it without a breakdown or a clearing. The test follows every party through whole days of random stops, clearings, settings, parties of your own and moved times.
 - That a reload brings back the same day.
 - The crowd, the last rider's wait, and the forecast. Your own parties don't change who comes, or their habits.
