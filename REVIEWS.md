@@ -26,3 +26,34 @@ README.md allows all of these, but a user could mind them.
 2. **The forecast can be 26 minutes short, even for a stop that it knows of.** On Holiday crush with a minimum of 4, press Lift motor at 13:30, add 15 minutes ten times, and clear the lines. A party that joins at 17:29 is told 55 minutes and waits 81. The worst case that README.md names is 21. At the usual minimum of 8, the worst that I saw was 12.
 3. **A return time doesn't limit the wait in the return line.** On Holiday crush with the usual settings, press Lift motor at 18:45. A party that comes in its own slot, after the repair, waits up to 57 minutes. With a minimum of 4 and Longest wait, it's 81.
 4. **A single train can fall well short of the walk-up minimum.** At a minimum of 14 with no stop, 14% to 29% of trains did while walk-up guests were waiting, depending on the crowd, and one took only 8. Over the day, the line still averaged more than 14 a train while it had guests waiting.
+
+## 2027-01-08, second review, at 04e6cfe
+
+Two small bugs in what the page shows, and none in the rules. No code has changed since the first review, so its findings stand too.
+
+### What was tried
+
+- 360 days on the rules alone: the single-rider line closed, the minimum changed partway, a stop every 15 to 120 minutes, a cleared stop that ends early, and who gains or loses by a clearing. With the single-rider line closed and no stop, nobody waited longer beyond the sign than README.md's table allows.
+- The built page in Chromium: the charts by pointer, keys and touch, the keys on a slider and in dialogs, double clicks at eight window sizes, a sorted table as the day moves on, leaving and coming Back, storage that's blocked or full and then freed, and Holiday crush played through at 12×, which kept pace.
+
+### Bugs
+
+1. **A chart's figures freeze while you point at them and the day plays.**
+   - Input: open a new tab, leave it playing, and keep the pointer on the 13:00 bar of "Where the seats go" for ten seconds.
+   - Right answer: at 12:10, "140 promised, 10 held for the backlog" and none free. README.md says "Point at a chart for its figures", and that's what the bar draws.
+   - What it did: it still said "99 promised, 6 held for the backlog, 45 free", though the slot had sold out and the board offered 13:15–13:30. Moving off the bar and back corrects it.
+   - The sign's chart does the same, by pointer or by keyboard. After Lift motor at noon, the 11:55 bar still said "waited 3 so far" at 13:33, when those guests had ridden after 81 minutes.
+2. **On a phone, the closing report opens scrolled past its results.** This is minor, since you can scroll up.
+   - Input: in a window of 390 by 660, press Run to close.
+   - Right answer: the report opens at its heading and totals, which are what it's there to show.
+   - What it did: it opened at the bottom, with the heading and six of the seven totals out of view. At 390 by 800, the heading, Riders and Walk-up wait were. At 1,366 by 650 it's fine.
+
+### For the owner to decide
+
+Nothing in README.md rules these out. Each starts from a new tab, unless it names a crowd.
+
+1. **A late clearing turns the walk-up line back to front.** Stand in line with 4 at 18:00. At 18:30, with 15 ahead of you, press Sensor trip and clear the lines. You ride at 19:44, and not at 18:41. A party that joins at 18:30 instead, with 233 ahead, finds no return time left, keeps its place and rides at 18:43. Should those who have stood longest be the ones who stay, when passes run short?
+2. **Raising the minimum can make a return time worse than none, with no stop and no warning.** Move it from 8 to 14 at noon, and run to close. Return riders wait up to 74 minutes, and walk-up guests 44 at most, while the panel says "No slots missed". On Holiday crush with Longest wait, going from 4 to 14 at 15:00 makes it 185. README.md warns of such waits only "after a stop".
+3. **With a stop every hour, part of the backlog stays away until closing.** Press Sensor trip on each hour from 12:00 to 19:00. At 19:45 the return line is empty, yet only 636 of the backlog's 1,028 have ridden. Then 374 join it at 19:59.
+4. **A touch screen can't get a chart's figures.** With Chromium's touch emulation, neither a tap nor a long press on a bar showed them.
+5. **With site data blocked, a reload loses the day without warning.** Take a return time, skip to 12:30 and reload. It's 12:00 again, with no ticket. README.md names only storage that's full.
