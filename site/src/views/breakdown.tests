@@ -175,3 +175,62 @@ test "a guest who's sent out while using an all-day pass isn't added to the back
   tab.click("Clear the lines")
   expect tab.attribute(css(".backlog progress"), "max") == "{before + on_time}"
 }
+
+fn headline(tab: BrowserTab) -> Text { tab.texts(css(".ticket .headline")).join("") }
+
+test "when return times run short, a party near the front keeps its place" {
+  tab = open_paused()
+  skip(tab, 360)
+  tab.click("Stand in line")
+  skip(tab, 30)
+  tab.click("Sensor trip, 10 min")
+  expect forewarning(tab) == "206 would get a pass, and 70 would stay."
+  tab.click("Clear the lines")
+  expect headline(tab) == "15 ahead of you"
+  tab.click("Run to close")
+  tab.click("Look back over the day")
+  expect headline(tab) == "Rode at 18:40"
+}
+
+test "when return times run short, the last party in is sent out" {
+  tab = open_paused()
+  skip(tab, 390)
+  tab.click("Stand in line")
+  expect headline(tab) == "233 ahead of you"
+  tab.click("Sensor trip, 10 min")
+  expect forewarning(tab) == "205 would get a pass, and 71 would stay."
+  tab.click("Clear the lines")
+  expect headline(tab) == "19:45–20:00"
+  expect forewarning(tab) == "None would get a pass, and 71 would stay."
+  tab.click("Run to close")
+  tab.click("Look back over the day")
+  expect headline(tab) == "Rode at 19:57"
+}
+
+test "if there's no return time for the last party, only the return line is sent out" {
+  tab = open_paused()
+  tab.click("New day")
+  tab.click("Holiday crush")
+  tab.click("Pause")
+  skip(tab, 435)
+  tab.click("Party of 6")
+  tab.click("Stand in line")
+  tab.click("Stuck restraint, 25 min")
+  for _ in 0..3 { tab.click("Needs 15 min more") }
+  expect tab.is_visible("No return times")
+  tab.click("Party of 2")
+  expect tab.is_visible("Take 19:45–20:00")
+  expect forewarning(tab) == "31 would get a pass, and 571 would stay."
+  tab.click("Clear the lines")
+  expect passes_in(tab) == ["all day: 31"]
+}
+
+test "with room for everyone, the last party in gets the last of the return times" {
+  tab = open_paused()
+  tab.click("Party of 6")
+  tab.click("Stand in line")
+  tab.click("Lift motor, 50 min")
+  expect forewarning(tab) == "390 would get a pass, and none would stay."
+  tab.click("Clear the lines")
+  expect headcounts(tab) == nobody and headline(tab) == "14:30–14:45"
+}
