@@ -148,6 +148,12 @@ pub fn Day.clear_lines(edit self, settings: Settings) {
     @lines.everyone().has(visit) or has_sent_out(@book.passes, visit.party)
   }
 
+  // No walk-up or single-rider party is sent out while one that has stood less time stays.
+  claim every visit in old (@lines.walk_up + @lines.singles) {
+    @lines.everyone().has(visit)
+      or every stayer in @lines.everyone() { stayer.joined_at <= visit.joined_at }
+  }
+
   // Every pass stays as it was. The return line gets all-day ones, and each return time after
   // those comes only from what's left.
   claim @book.passes.starts_with(old @book.passes)

@@ -285,25 +285,39 @@ fn run_watched(edit day: Day, settings: Settings, edit notes: Notes) {
   notes.look_at(day)
 }
 
-// Clears the lines as README.md words it, by asking the kiosk for one party after another.
-// Returns the passes that are given out, and the lines that are left.
-fn slow_clearing(take day: Day, settings: Settings) -> (List<(Party, Slot?)>, Lines) {
-  var given = List<(Party, Slot?)>(), untried = copy day.lines, left = Lines {}
-  for visit in untried.returning { given.push((visit.party, none)) }
+// The return times that the kiosk gives these parties in turn, or none if it refuses any of them.
+fn slow_offers(take day: Day, visits: [Visit], settings: Settings) -> List<(Party, Slot?)>? {
+  var offers = List<(Party, Slot?)>()
+  for visit in visits {
+    offers.push((visit.party, try day.next_slot(visit.party.size, settings)))
+    _ = day.send_for_slot(visit.party.size, settings)
+  }
 
-  // The return line stays where it is, since it holds as many seats as its passes would.
+  offers
+}
+
+// Clears the lines as README.md words it, by letting one more party stay until the kiosk has a
+// time for all the rest. Returns the passes that are given out, and the lines that are left.
+fn slow_clearing(day: Day, settings: Settings) -> (List<(Party, Slot?)>, Lines) {
+  var given = List<(Party, Slot?)>(), untried = copy day.lines, order = List<Visit>()
+  for visit in untried.returning { given.push((visit.party, none)) }
   while not (untried.walk_up.is_empty() and untried.singles.is_empty()) {
     is_walk_up = untried.singles.is_empty()
       or untried.walk_up.first() is some(front) and front.joined_at <= untried.singles[0].joined_at
-    visit = if is_walk_up { untried.walk_up.remove(0) } else { untried.singles.remove(0) }
-    if day.next_slot(visit.party.size, settings) is some(slot) {
-      _ = day.send_for_slot(visit.party.size, settings)
-      given.push((visit.party, slot))
-    } else if is_walk_up {
-      left.walk_up.push(visit)
-    } else {
-      left.singles.push(visit)
+    order.push(if is_walk_up { untried.walk_up.remove(0) } else { untried.singles.remove(0) })
+  }
+
+  // To save time, the kiosk isn't asked for more seats than the rest of the day has.
+  seats = max(0, 600 - day.reopens_at()) * (18 - settings.share)
+    - day.book.passes.sum(pass => pass.party.size)
+  var left = Lines {}
+  for at, visit in order {
+    // The return line stays where it is, since it holds as many seats as its passes would.
+    if headcount(order[at..]) <= seats and slow_offers(day, order[at..], settings) is some(offers) {
+      return (given + offers, left)
     }
+
+    if visit.entry == :walk_up { left.walk_up.push(visit) } else { left.singles.push(visit) }
   }
 
   (given, left)
