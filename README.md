@@ -31,7 +31,7 @@ P pauses, S skips 15 minutes, and ? opens the guide. Point at a chart for its fi
 It works while the ride is stopped and before 20:00, as often as you like. The page says beforehand how many guests would get a pass, and how many would stay.
 
 1. Every party in the return line leaves it with an all-day pass, even if return times are paused or all gone, and counts once in the backlog.
-2. The walk-up and single-rider parties are then taken together, longest standing first. Ties go to the walk-up line, and then by place in line. Each takes the return time that the kiosk would offer it just then, however late. If there's none it keeps its place and its waiting time, and those behind it are still tried.
+2. The walk-up and single-rider parties are then taken together, longest standing first. Ties go to the walk-up line, and then by place in line. The fewest parties from the front of that order stay, such that every party after them gets a return time, each in turn taking the kiosk's offer, however late. So if there's none for the last party, they all stay. Those who stay keep their places and their waiting time.
 3. The walk-up and single-rider entrances shut until this stop ends, and the sign posts no wait. An arriving party takes a return time if it's near enough, or else walks away. The return gate stays open.
 
 Those who were sent out come back like any other holders, but never forget. They ride as return riders, with their wait counted from when they rejoined, and have no part in the sign's score. Restarting takes no pass back.
@@ -62,6 +62,7 @@ The rules are in site/src/rules/. Beside that folder are the state (console.stet
 - **A slot that's missed through a breakdown stays valid all day.** If the ride is stopped for any minute of an unused pass's slot, the party keeps the pass until it joins the return line, which it does by closing. Any other pass is kept until it's used or its slot ends, and holds no seats after that. (day.stet, book.stet, pass.stet)
 - **Nothing that the manager does costs anyone a pass, and only a clearing takes away a place in line.** Stopping, extending and restarting leave the passes and the lines as they are. Sending in a party adds only that party. (day.stet)
 - **Nobody loses their ride to a clearing.** Each party either stays in line with its waiting time, or gets one pass for all its members, which it keeps until it joins the return line. Everyone in the return line gets an all-day pass. "Clear the lines" does nothing unless the ride is stopped and it's before 20:00. (day.stet, clearing.stet)
+- **A clearing never sends out a walk-up or single-rider party while another that has stood less time stays.** (day.stet, clearing.stet)
 - **A clearing shuts the walk-up and single-rider entrances for just the rest of its stop.** Nobody joins those lines meanwhile, and no wait is posted. (day.stet)
 - **Putting off a return time leaves your party one pass for all its members, and changes nobody else's pass or place in line.** A press either moves the pass by just 30 minutes, or changes nothing. It never moves an all-day pass, or one that would then run past 20:00. (day.stet, book.stet)
 - **New slots come only from what's left** after the existing promises, the return line and the walk-up minimum. There must be room within the slot, between now and then, and over the rest of the day, counting no seats before a repair is due to end. That holds for the crowd, your own party, a clearing and a moved time, and none is given a slot while return times are paused. A clearing's all-day passes need no room, since they replace places in the return line. Your party gets the slot that it was offered. (day.stet, promises.stet, capacity.stet)
@@ -79,7 +80,7 @@ The proofs leave out three things:
 - That the page gives the day the settings that are on the desk, and the page's controls, figures, tables and drawings.
 - That every seat that can safely be promised is offered, against a slow model.
 - How each merge shares out its seats, when five or six fit rows that are partly taken, and that each line keeps its order behind its front party.
-- In a clearing: the order in which parties are tried, that each gets the kiosk's offer if there is one, and that those who stay keep their order, all against a slow model. Also the counts that the page gives beforehand, and the two totals.
+- In a clearing: that no more parties stay than have to, how ties are settled, that the rest get the kiosk's offers in turn, and that those who stay keep their order, all against a slow model. Also the counts that the page gives beforehand, and the two totals.
 - That a return time is refused a move only for the five reasons above, against a slow model. Also that the button moves only your own party, and what the ticket says, including that "Moved from" goes on naming the first time.
 - That a day comes to an end with every guest accounted for, and that nobody gets in before their slot, or after it without a breakdown or a clearing. The test follows every party through whole days of random stops, clearings, settings, parties of your own and moved times.
 - That a reload brings back the same day.

@@ -51,8 +51,7 @@ pub fn plan(passes: [Pass], outlook: Outlook) -> List<SlotPlan> {
 
   per_train = planned_seats - outlook.share
   bookings = seats_by_slot(passes)
-  promised = outlook.in_return_line + passes.sum(pass => pass.party.size)
-  spare_today = max(0, closing - outlook.running_from) * per_train - promised
+  spare_today = spare_until_closing(passes, outlook)
   var unplaced = outlook.in_return_line + all_day_seats(passes)
   var plans = List<SlotPlan>()
   for slot in 0..slot_count {
@@ -83,6 +82,16 @@ pub fn plan(passes: [Pass], outlook: Outlook) -> List<SlotPlan> {
   }
 
   plans
+}
+
+// No more guests than this can be given return times just now, however small their parties.
+pub fn seats_on_offer(passes: [Pass], outlook: Outlook) -> Int {
+  min(plan(passes, outlook).sum(slot => slot.free), max(0, spare_until_closing(passes, outlook)))
+}
+
+fn spare_until_closing(passes: [Pass], outlook: Outlook) -> Int {
+  promised = outlook.in_return_line + passes.sum(pass => pass.party.size)
+  max(0, closing - outlook.running_from) * (planned_seats - outlook.share) - promised
 }
 
 proof fn due_grows_by_bookings(passes: [Pass], slot: Int) {

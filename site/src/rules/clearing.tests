@@ -29,7 +29,7 @@ test "the return line gets all-day passes, even if return times are paused or al
     == [(1, true), (2, true)]
 }
 
-test "the longest standing go first, and a tie goes to the walk-up line and then by place" {
+test "the longest standing stay first, and a tie goes to the walk-up line and then by place" {
   lines = Lines {
     walk_up: [visit(9, 1, :walk_up, 551), visit(3, 1, :walk_up, 551), visit(4, 1, :walk_up, 553)],
     singles: [visit(5, 1, :single, 550), visit(2, 1, :single, 551), visit(1, 1, :single, 552)],
@@ -37,14 +37,65 @@ test "the longest standing go first, and a tie goes to the walk-up line and then
 
   seats = each(0..=6)
   expect ids(clear(book_with_free(seats), lines, late, generous).sent_out)
-    == [5, 9, 3, 2, 1, 4][..seats]
+    == [5, 9, 3, 2, 1, 4][6 - seats..]
 }
 
-test "a party that's too large for what's left stays as it was, and those behind it are tried" {
-  (six, five) = (visit(1, 6, :walk_up, 550), visit(3, 5, :walk_up, 552))
-  lines = Lines { walk_up: [six, visit(2, 2, :walk_up, 551), five, visit(4, 3, :walk_up, 553)] }
-  cleared = clear(book_with_free(5), lines, late, generous)
-  expect ids(cleared.sent_out) == [2, 4] and cleared.lines == Lines { walk_up: [six, five] }
+fn walk_ups(sizes: [PartySize]) -> List<Visit> {
+  List.filled_by(sizes.size, id => visit(id, sizes[id], :walk_up, 500 + id))
+}
+
+test "a party that's too large for what's left stays as it was, and so do all in front of it" {
+  walk_up = walk_ups([1, 2, 5, 3])
+  (seats, staying) = each((2, 4), (3, 3), (7, 3), (8, 2), (10, 1), (11, 0))
+  cleared = clear(book_with_free(seats), Lines { walk_up }, late, generous)
+  expect cleared.sent_out == walk_up[staying..]
+  expect cleared.lines == Lines { walk_up: walk_up[..staying] }
+}
+
+// The day's last three slots are on offer.
+const evening = Outlook { ..late, now: 550, running_from: 555 }
+
+// A book in which those three have this many seats left. Less than none is an overbooked slot.
+fn book_with_gaps(gaps: [Int]) -> Book {
+  var book = Book()
+  for at, gap in reverse gaps {
+    outlook = Outlook { ..evening, running_from: 555 + 15 * at, share: 4 }
+    for id in gap..60 {
+      _ = book.issue(Party { id: 100 * (at + 2) + id, size: 1 }, outlook, closing)
+    }
+  }
+
+  book
+}
+
+test "everyone goes if they all fit, even where all but the first wouldn't" {
+  (book, walk_up) = (book_with_gaps([4, 7, 5]), walk_ups([1, 4, 5, 3, 3]))
+  expect ids(clear(book, Lines { walk_up }, evening, generous).sent_out) == [0, 1, 2, 3, 4]
+  expect ids(clear(book, Lines { walk_up: walk_up[1..] }, evening, generous).sent_out) == [2, 3, 4]
+}
+
+type Gap = Int where -6 <= it <= 12
+
+test "however the last seats are scattered, no more parties stay than have to" (
+  gaps: (Gap, Gap, Gap),
+  sizes: List<PartySize>,
+) {
+  (book, walk_up) = (book_with_gaps([gaps.0, gaps.1, gaps.2]), walk_ups(sizes))
+  var fewest = walk_up.size, passes = copy book.passes
+  for staying in reverse 0..walk_up.size {
+    var tried = copy book
+    for sent in walk_up[staying..] {
+      _ = tried.issue(sent.party, evening, closing, is_sent_out: true)
+    }
+
+    if tried.passes.size == book.passes.size + walk_up.size - staying {
+      fewest = staying
+      passes = tried.passes
+    }
+  }
+
+  cleared = clear(book, Lines { walk_up }, evening, generous)
+  expect cleared.lines.walk_up == walk_up[..fewest] and cleared.book.passes == passes
 }
 
 test "the return line's seats are kept for it, and counted once" {
@@ -54,5 +105,5 @@ test "the return line's seats are kept for it, and counted once" {
   }
 
   cleared = clear(book_with_free(10), lines, Outlook { ..late, in_return_line: 4 }, generous)
-  expect ids(cleared.lines.singles) == [8, 9, 10, 11]
+  expect ids(cleared.lines.singles) == [2, 3, 4, 5]
 }

@@ -140,7 +140,7 @@ test "those for whom there's no return time stay, until a lower minimum makes ro
   expect forewarning(tab) == "181 would get a pass, and 127 would stay."
   tab.click("Clear the lines")
   expect passes_in(tab) == ["19:30: 17", "19:45: 150", "all day: 14"]
-  expect headcounts(tab) == ["114 guests", "0 guests", "13 guests"] and tab.is_visible("All gone")
+  expect headcounts(tab) == ["124 guests", "0 guests", "3 guests"] and tab.is_visible("All gone")
   tab.type("Walk-up minimum", "4")
   expect forewarning(tab) == "127 would get a pass, and none would stay."
   tab.click("Clear the lines")

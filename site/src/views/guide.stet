@@ -50,7 +50,7 @@ view Guide() {
     </ul>
     <h3>"Clearing the lines"</h3>
     <p>
-      "While the ride is stopped, and before 20:00, you can send guests off with passes. The return line gets all-day ones. Walk-up and single riders get the next return times, longest standing first, and keep their places if there's none. Those two entrances then stay shut until the stop ends. Everyone who's sent out comes back, and the time that they stood still counts in the hours in line."
+      "While the ride is stopped, and before 20:00, you can send guests off with passes. The return line gets all-day ones. Walk-up and single riders get the next return times, longest standing first. If there aren't enough, those who have stood longest keep their places, and only the back of the line goes. Those two entrances then stay shut until the stop ends. Everyone who's sent out comes back, and the time that they stood still counts in the hours in line."
     </p>
     <h3>"Putting off your return time"</h3>
     <p>
