@@ -1,4 +1,4 @@
-import test_tabs { css }
+import test_tabs { BrowserTab, css }
 import ../helpers { later, noon, open_paused, skip }
 import ../rules/clock { slot_text }
 import ../rules/party { headcount }
@@ -75,4 +75,41 @@ test "the day goes on with return times paused, and with a margin on the sign" {
   lines = later(noon(), 90, settings: Settings { is_issuing: false, padding: 20 }).lines
   expect tab.texts(css(".headcount"))[..2]
     == ["{headcount(lines.walk_up)} guests", "{headcount(lines.returning)} guests"]
+}
+
+fn warnings(tab: BrowserTab) -> List<Text> { tab.texts(css(".overbooked")) }
+
+fn overbooked_by(guests: Str) -> List<Text> {
+  ["Overbooked by {guests} at this minimum, so the return line may be slow."]
+}
+
+test "raising the minimum warns of the promises that the slots can no longer carry" {
+  // The slots from 12:15 to 13:00 have 133, 142, 144 and 99 promised.
+  tab = open_paused()
+  expect warnings(tab).is_empty()
+  tab.type("Walk-up minimum", "9")
+  expect warnings(tab) == overbooked_by("16 guests")
+  tab.type("Walk-up minimum", "4")
+  expect warnings(tab).is_empty()
+  tab.type("Walk-up minimum", "14")
+  expect warnings(tab) == overbooked_by("278 guests")
+  tab.reload()
+  for guests in [278, 205, 123, 39] {
+    expect warnings(tab) == overbooked_by("{guests} guests")
+    skip(tab, 15)
+  }
+
+  expect warnings(tab).is_empty()
+}
+
+test "a stop or a clearing gives no warning of overbooking, and doesn't change one" {
+  tab = open_paused()
+  tab.click("Party of 6")
+  tab.click("Stand in line")
+  tab.click("Lift motor, 50 min")
+  tab.type("Walk-up minimum", "14")
+  expect warnings(tab) == overbooked_by("278 guests")
+  tab.type("Walk-up minimum", "8")
+  tab.click("Clear the lines")
+  expect warnings(tab).is_empty()
 }
