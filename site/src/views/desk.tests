@@ -1,7 +1,11 @@
-import test_tabs { BrowserTab, css }
+import json
+import test_tabs { BrowserTab, css, open_blank_tab }
 import ../helpers { later, noon, open_paused, skip }
 import ../rules/clock { slot_text }
+import ../rules/crowd { Crowd }
 import ../rules/party { headcount }
+import ../rules/shift { Diary, Move, Shift }
+import ../rules/station { Share }
 
 with test_tabs
 
@@ -112,4 +116,32 @@ test "a stop or a clearing gives no warning of overbooking, and doesn't change o
   tab.type("Walk-up minimum", "8")
   tab.click("Clear the lines")
   expect warnings(tab).is_empty()
+}
+
+test "on any day, the panel counts each guest whom a coming slot has no seat for" (
+  crowd: Crowd,
+  earlier: Settings,
+  minutes: u8,
+  move: Move,
+  share: Share,
+) {
+  set_time_limit(120s)
+  moves = [Move.choose(earlier)] + List.filled(2 * Int(minutes), Move.let_a_minute_pass) + [move]
+  diary = Diary { crowd, moves }
+  tab = open_blank_tab()
+  tab.store(:session, "shift", json.encode(diary))
+  tab.visit("/")
+  tab.type("Walk-up minimum", "{share}")
+
+  // Seats the guests one by one, and counts those who are left over.
+  day = Shift(diary).day
+  var seats = List.filled(40, 15 * (18 - share)), unseated = 0
+  for pass in day.book.passes.filter(pass => pass.slot * 15 > day.now) {
+    for _ in 0..pass.party.size {
+      if seats[pass.slot] > 0 { seats[pass.slot] -= 1 } else { unseated += 1 }
+    }
+  }
+
+  expect warnings(tab)
+    == if unseated == 0 { [] } else { overbooked_by(unseated.with_noun("guest")) }
 }
