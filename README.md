@@ -19,12 +19,18 @@ You take over at noon on a busy Saturday. A train of five rows of four leaves ev
 
 - **Press a red button** to stop the ride. Missed slots turn pink, and use up the afternoon's free ones. A repair can run over or end early.
 - **Clear the lines** during a stop, to send guests off with passes and shut the entrances.
-- **Set the merge:** the walk-up line's minimum seats, who gets the rest, and whether return times and the single-rider line are open.
+- **Set the merge:** the walk-up line's minimum seats, who gets the rest, and whether return times and the single-rider line are open. The panel warns you if the minimum leaves slots overbooked.
 - **Set the sign** to a forecast or to the last rider's wait, with a safety margin if you like.
 - **Send in a party of your own,** and follow it on its ticket, where you can put off its return time.
 - **Play the day out,** and try it again from 10:00. Each crowd always brings the same guests, and the browser keeps your last 12 results. A reload brings back the tab's day and settings, paused. If the browser's storage is full, they're as they were last saved. A day ends with its tab, and a new tab starts afresh at noon.
 
 P pauses, S skips 15 minutes, and ? opens the guide. Point at a chart for its figures, or Tab to it and use the arrow keys.
+
+## An overbooked minimum
+
+Raising the minimum cancels no pass, so a slot can be left with more promises than seats. Return riders can then wait longer than walk-up guests, with no stop at all: up to 74 minutes if you go from 8 to 14 at noon.
+
+The merge panel says by how many guests. For each slot that starts after the present minute, it counts those who are promised it beyond what 15 trains have to promise at the chosen minimum, and adds them up. Stops don't enter into it, and at zero it says nothing. It only warns, and changes nothing in the day.
 
 ## Clearing the lines
 
@@ -66,6 +72,7 @@ The rules are in site/src/rules/. Beside that folder are the state (console.stet
 - **A clearing shuts the walk-up and single-rider entrances for just the rest of its stop.** Nobody joins those lines meanwhile, and no wait is posted. (day.stet)
 - **Putting off a return time leaves your party one pass for all its members, and changes nobody else's pass or place in line.** A press either moves the pass by just 30 minutes, or changes nothing. It never moves an all-day pass, or one that would then run past 20:00. (day.stet, book.stet)
 - **New slots come only from what's left** after the existing promises, the return line and the walk-up minimum. There must be room within the slot, between now and then, and over the rest of the day, counting no seats before a repair is due to end. That holds for the crowd, your own party, a clearing and a moved time, and none is given a slot while return times are paused. A clearing's all-day passes need no room, since they replace places in the return line. Your party gets the slot that it was offered. (day.stet, promises.stet, capacity.stet)
+- **The count of overbooked guests is above zero just when a coming slot has more promises than the minimum leaves it.** The exact number, and that the panel shows it, are only tested. (capacity.stet)
 - **Trains are loaded by the chosen minimum and merge.** One leaves in each minute that the ride runs. Before the merge shares out any seats, the walk-up line has had its minimum, unless none of its first four parties fits. A party always fits if one row has room for all of it, or two rows together are empty. (day.stet, station.stet, train.stet)
 - **The sign is the chosen estimate plus the margin, rounded up,** while the entrance is open. That's what each walk-up guest is told. (day.stet, sign.stet)
 
@@ -73,7 +80,7 @@ The proofs leave out three things:
 
 - **The page.** They cover the simulated day under any settings, and not what the page draws.
 - **Needless refusals.** They show that a slot is given or moved only if there's room. That it isn't refused without cause is only tested.
-- **How long anyone waits.** A pass gets its party into the return line, where it can still wait an hour or more after a stop.
+- **How long anyone waits.** A pass gets its party into the return line, where it can still wait an hour or more. That can come after a stop, or without one if the minimum is raised.
 
 ## What's only tested
 

@@ -52,7 +52,6 @@ Two small bugs in what the page shows, and none in the rules. No code has change
 
 Nothing in README.md rules these out. Each starts from a new tab, unless it names a crowd.
 
-1. **Raising the minimum can make a return time worse than none, with no stop and no warning.** Move it from 8 to 14 at noon, and run to close. Return riders wait up to 74 minutes, and walk-up guests 44 at most, while the panel says "No slots missed". On Holiday crush with Longest wait, going from 4 to 14 at 15:00 makes it 185. README.md warns of such waits only "after a stop".
-2. **With a stop every hour, part of the backlog stays away until closing.** Press Sensor trip on each hour from 12:00 to 19:00. At 19:45 the return line is empty, yet only 636 of the backlog's 1,028 have ridden. Then 374 join it at 19:59.
-3. **A touch screen can't get a chart's figures.** With Chromium's touch emulation, neither a tap nor a long press on a bar showed them.
-4. **With site data blocked, a reload loses the day without warning.** Take a return time, skip to 12:30 and reload. It's 12:00 again, with no ticket. README.md names only storage that's full.
+1. **With a stop every hour, part of the backlog stays away until closing.** Press Sensor trip on each hour from 12:00 to 19:00. At 19:45 the return line is empty, yet only 636 of the backlog's 1,028 have ridden. Then 374 join it at 19:59.
+2. **A touch screen can't get a chart's figures.** With Chromium's touch emulation, neither a tap nor a long press on a bar showed them.
+3. **With site data blocked, a reload loses the day without warning.** Take a return time, skip to 12:30 and reload. It's 12:00 again, with no ticket. README.md names only storage that's full.

@@ -94,6 +94,20 @@ fn spare_until_closing(passes: [Pass], outlook: Outlook) -> Int {
   max(0, closing - outlook.running_from) * (planned_seats - outlook.share) - promised
 }
 
+// The guests who are promised a coming slot beyond what its trains can carry, if they all run.
+pub fn overbooked(passes: [Pass], now: Int, share: Share) -> Int {
+  claim (result > 0) == any slot: Slot {
+    slot_start(slot) > now and booked_in(passes, slot) > slot_minutes * (planned_seats - share)
+  }
+
+  var guests = 0
+  for slot, booked in seats_by_slot(passes) {
+    if slot_start(slot) > now { guests += max(0, booked - slot_minutes * (planned_seats - share)) }
+  }
+
+  guests
+}
+
 proof fn due_grows_by_bookings(passes: [Pass], slot: Int) {
   claim due_before(passes, slot + 1) == due_before(passes, slot) + booked_in(passes, slot)
 }

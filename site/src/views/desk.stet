@@ -1,6 +1,6 @@
 // The manager's settings for the merge and for the sign.
 import ../console
-import ../rules/capacity { planned_seats }
+import ../rules/capacity { overbooked, planned_seats }
 import ../rules/settings { Settings }
 import ../rules/sign { Method }
 import ../rules/station { Merge }
@@ -38,6 +38,7 @@ pub view MergePanel() {
         "That leaves {planned_seats - settings.share} a train to promise, and {train_seats - planned_seats} for gaps."
       </small>
     </label>
+    <Overbooking/>
     <fieldset>
       <legend>"After the minimum"</legend>
       <div class="segmented">
@@ -62,6 +63,16 @@ pub view MergePanel() {
       on.flip={console.choose(Settings { ..console.settings, has_single_line: value })}
     />
   </section>
+}
+
+view Overbooking() {
+  live guests = overbooked(console.day.book.passes, console.day.now, console.settings.share)
+
+  if @guests > 0 {
+    <p class="overbooked alert warning" role="status">
+      "Overbooked by {@guests.with_noun("guest")} at this minimum, so the return line may be slow."
+    </p>
+  }
 }
 
 pub view SignPanel() {
