@@ -1,5 +1,5 @@
-import test_tabs { BrowserTab, role, wait }
-import ../helpers { open_paused }
+import test_tabs { BrowserTab, css, open_tab, role, wait }
+import ../helpers { clock_of, open_paused }
 
 with test_tabs
 
@@ -20,4 +20,30 @@ test "the keyboard can read the figures behind both charts" {
 
   // Each chart is one stop for Tab, and keeps its place.
   expect tip_after(tab, "shift+tab").starts_with("19:30–19:45: ")
+}
+
+fn tips(tab: BrowserTab) -> List<Text> { tab.texts(role(:tooltip)) }
+
+test "the figures under the pointer keep up with their bar as the day plays" {
+  tab = open_tab("/")
+  tab.set_frame_rate(10)
+  tab.hover(css("#seats .band[x='180']"))
+  wait(500ms)
+  expect tips(tab)
+    == ["13:00–13:15: 120 kept for walk-ups, 99 promised, 6 held for the backlog, 45 free"]
+  wait(10s)
+  expect clock_of(tab) == "12:10"
+  expect tips(tab) == ["13:00–13:15: 120 kept for walk-ups, 140 promised, 10 held for the backlog"]
+}
+
+test "the figures that the keyboard is on keep up with their bar as the day plays" {
+  tab = open_paused()
+  tab.set_frame_rate(10)
+  tab.click("Lift motor, 50 min")
+  tab.click("Play")
+  tab.focus("Take 14:00–14:15")
+  for key in ["tab", "tab", "end"] { tab.press(key) }
+  wait(10500ms)
+  expect clock_of(tab) == "12:10"
+  expect tips(tab) == ["Joined from 11:55: told 35 min, waited 13 so far"]
 }
