@@ -47,3 +47,41 @@ test "the figures that the keyboard is on keep up with their bar as the day play
   expect clock_of(tab) == "12:10"
   expect tips(tab) == ["Joined from 11:55: told 35 min, waited 13 so far"]
 }
+
+type Chart = seats | sign
+
+// What can move the day on while the pointer or the focus stays where it is.
+type Change = skip | play_or_pause | let_time_pass
+type Changes = List<Change> where 1 <= it.size <= 4
+
+test "whichever bar you stay on, its figures are in view and are those of the day as it stands" (
+  chart: Chart,
+  steps_back: u8,
+  is_by_keyboard: Bool,
+  changes: Changes,
+) {
+  set_time_limit(120s)
+  tab = open_paused()
+  tab.set_frame_rate(4)
+  tab.click("Lift motor, 50 min")
+  bars = tab.count(css("#{chart.name} .band"))
+  back = Int(steps_back) % bars
+  bar = css("#{chart.name}-band-{bars - 1 - back}")
+  if is_by_keyboard {
+    tab.press_in(css("#{chart.name}-band-0"), "end")
+    for _ in 0..back { tab.press("left") }
+  } else {
+    tab.hover(bar)
+  }
+
+  for change in changes {
+    match change {
+      :skip => tab.press("s")
+      :play_or_pause => tab.press("p")
+      :let_time_pass => wait(2s)
+    }
+
+    wait(100ms)
+    expect tips(tab) == [tab.name_of(bar)]
+  }
+}
