@@ -38,12 +38,7 @@ Two small bugs in what the page shows, and none in the rules. No code has change
 
 ### Bugs
 
-1. **A chart's figures freeze while you point at them and the day plays.**
-   - Input: open a new tab, leave it playing, and keep the pointer on the 13:00 bar of "Where the seats go" for ten seconds.
-   - Right answer: at 12:10, "140 promised, 10 held for the backlog" and none free. README.md says "Point at a chart for its figures", and that's what the bar draws.
-   - What it did: it still said "99 promised, 6 held for the backlog, 45 free", though the slot had sold out and the board offered 13:15–13:30. Moving off the bar and back corrects it.
-   - The sign's chart does the same, by pointer or by keyboard. After Lift motor at noon, the 11:55 bar still said "waited 3 so far" at 13:33, when those guests had ridden after 81 minutes.
-2. **On a phone, the closing report opens scrolled past its results.** This is minor, since you can scroll up.
+1. **On a phone, the closing report opens scrolled past its results.** This is minor, since you can scroll up.
    - Input: in a window of 390 by 660, press Run to close.
    - Right answer: the report opens at its heading and totals, which are what it's there to show.
    - What it did: it opened at the bottom, with the heading and six of the seven totals out of view. At 390 by 800, the heading, Riders and Walk-up wait were. At 1,366 by 650 it's fine.

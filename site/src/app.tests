@@ -14,8 +14,8 @@ test "the page fits a phone, a tablet and a laptop" {
 
 test "whatever has a tooltip can take the keyboard's focus" {
   tab = open_paused()
-  expect tab.count(css("[data-tip]")) > 40
-  expect tab.count(css("[data-tip]:not(button):not([tabindex])")) == 0
+  expect tab.count(css("[data-tip], .band")) > 40
+  expect tab.count(css(":is([data-tip], .band):not(button):not([tabindex])")) == 0
 }
 
 test "nothing that's pressed at random breaks the page" {

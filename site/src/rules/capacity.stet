@@ -102,7 +102,9 @@ pub fn overbooked(passes: [Pass], now: Int, share: Share) -> Int {
 
   var guests = 0
   for slot, booked in seats_by_slot(passes) {
-    if slot_start(slot) > now { guests += max(0, booked - slot_minutes * (planned_seats - share)) }
+    if slot_start(slot) > now {
+      guests += max(0, booked - slot_minutes * (planned_seats - share))
+    }
   }
 
   guests

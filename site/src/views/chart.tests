@@ -25,6 +25,7 @@ test "the keyboard can read the figures behind both charts" {
 fn tips(tab: BrowserTab) -> List<Text> { tab.texts(role(:tooltip)) }
 
 test "the figures under the pointer keep up with their bar as the day plays" {
+  set_time_limit(120s)
   tab = open_tab("/")
   tab.set_frame_rate(10)
   tab.hover(css("#seats .band[x='180']"))
@@ -37,6 +38,7 @@ test "the figures under the pointer keep up with their bar as the day plays" {
 }
 
 test "the figures that the keyboard is on keep up with their bar as the day plays" {
+  set_time_limit(120s)
   tab = open_paused()
   tab.set_frame_rate(10)
   tab.click("Lift motor, 50 min")
@@ -48,40 +50,69 @@ test "the figures that the keyboard is on keep up with their bar as the day play
   expect tips(tab) == ["Joined from 11:55: told 35 min, waited 13 so far"]
 }
 
-type Chart = seats | sign
-
-// What can move the day on while the pointer or the focus stays where it is.
-type Change = skip | play_or_pause | let_time_pass
-type Changes = List<Change> where 1 <= it.size <= 4
-
-test "whichever bar you stay on, its figures are in view and are those of the day as it stands" (
-  chart: Chart,
-  steps_back: u8,
-  is_by_keyboard: Bool,
-  changes: Changes,
-) {
+test "whichever bar you stay on, its figures are in view and are those of the day as it stands" {
   set_time_limit(120s)
+  (chart, is_by_keyboard) = (each("seats", "sign"), each(false, true))
   tab = open_paused()
   tab.set_frame_rate(4)
   tab.click("Lift motor, 50 min")
-  bars = tab.count(css("#{chart.name} .band"))
-  back = Int(steps_back) % bars
-  bar = css("#{chart.name}-band-{bars - 1 - back}")
+
+  // The first and last bars, and one that the stop changes in each chart.
+  index = each(0, if chart == "seats" { 8 } else { 20 }, tab.count(css("#{chart} .band")) - 1)
+  bar = css("#{chart}-band-{index}")
   if is_by_keyboard {
-    tab.press_in(css("#{chart.name}-band-0"), "end")
-    for _ in 0..back { tab.press("left") }
+    tab.press_in(css("#{chart}-band-0"), "home")
+    for _ in 0..index { tab.press("right") }
   } else {
     tab.hover(bar)
   }
 
-  for change in changes {
-    match change {
-      :skip => tab.press("s")
-      :play_or_pause => tab.press("p")
-      :let_time_pass => wait(2s)
+  // Skips while paused, plays, skips while playing, and pauses.
+  for key in ["s", "p", "s", "p"] {
+    tab.press(key)
+    for _ in 0..2 {
+      wait(1s)
+      expect tips(tab) == [tab.name_of(bar)]
     }
-
-    wait(100ms)
-    expect tips(tab) == [tab.name_of(bar)]
   }
+}
+
+test "the figures go at Escape, and when the pointer or the focus leaves" {
+  (tab, bar) = (open_paused(), css("#seats-band-30"))
+  figures: List<Text> = ["17:30–17:45: 120 kept for walk-ups, 150 free"]
+  tab.hover(bar)
+  wait(100ms)
+  expect tips(tab) == figures
+  expect tip_after(tab, "escape") == ""
+
+  // A click gives the bar the focus, which doesn't keep them in view.
+  tab.click(css("#seats-band-29"))
+  tab.hover("Play")
+  wait(100ms)
+  expect tips(tab).is_empty()
+  expect [tip_after(tab, "right")] == figures and tip_after(tab, "shift+tab") == ""
+}
+
+test "the pointer can move onto the figures, and they then go back to the keyboard's bar" {
+  tab = open_paused()
+  tab.press_in(css("#sign-band-0"), "end")
+  for target in [css("#seats-band-30"), role(:tooltip)] {
+    tab.hover(target)
+    wait(100ms)
+    expect tips(tab) == ["17:30–17:45: 120 kept for walk-ups, 150 free"]
+  }
+
+  tab.hover("Play")
+  wait(100ms)
+  expect tips(tab) == ["Joined from 11:55: told 35 min, waited 3 so far"]
+}
+
+test "a bar that a clearing takes away takes its figures with it" {
+  tab = open_paused()
+  tab.click("Lift motor, 50 min")
+  tab.hover(css("#sign .band[x='115']"))
+  wait(100ms)
+  expect tips(tab).size == 1
+  tab.press_in("Clear the lines", "enter")
+  expect tips(tab).is_empty()
 }

@@ -5,7 +5,7 @@ import ../rules/party { headcount }
 with test_tabs
 
 fn tip(tab: BrowserTab, slot: Slot) -> Text? {
-  tab.attribute(css("#seats .band[x='{slot * 15}']"), "data-tip")
+  tab.attribute(css("#seats .band[x='{slot * 15}']"), "aria-label")
 }
 
 fn height(tab: BrowserTab, slot: Slot, tint: Str) -> Int {

@@ -17,7 +17,7 @@ test "a bar is the average wait of the walk-up guests who joined in its five min
   tab = open_paused()
   average = (waited / guests).to_fixed(0)
   expect tab.attribute(css(".waited[x='60']"), "height") == average
-  expect tab.attribute(css("#sign .band[x='60']"), "data-tip")
+  expect tab.attribute(css("#sign .band[x='60']"), "aria-label")
     == "Joined from 11:00: told {(told / guests).to_fixed(0)} min, waited {average}"
   expect tab.attribute(css("path.posted"), "d") == step_line(noon().signs)
   expect tab.texts(css("#sign .y-axis span")) == ["60", "40", "20", "0"]
