@@ -17,6 +17,12 @@ pub fn skip(tab: BrowserTab, minutes: Int) {
 
 pub fn clock_of(tab: BrowserTab) -> Text { tab.texts(css(".clock")).join("") }
 
+// Whether something in the open dialog can be seen without scrolling.
+pub fn is_in_view(tab: BrowserTab, target: Str) -> Bool {
+  (box, frame) = (tab.bounding_box(target), tab.bounding_box(css("dialog")))
+  0.0 <= frame.y <= box.y and box.y + box.height <= frame.y + frame.height
+}
+
 pub fn clear_for_the_lift(tab: BrowserTab) {
   tab.click("Lift motor, 50 min")
   tab.click("Clear the lines")

@@ -1,5 +1,5 @@
 import test_tabs { css, role }
-import ../helpers { clock_of, open_paused }
+import ../helpers { clock_of, is_in_view, open_paused }
 
 with test_tabs
 
@@ -38,4 +38,19 @@ test "each day ends with a report" {
   expect tab.is_visible("Quiet Tuesday: the lines were clear at 20:00")
   tab.click("Holiday crush")
   expect clock_of(tab) == "10:00" and tab.count(role(:dialog)) == 0
+}
+
+test "on a phone, the closing report opens at its heading and its first totals" {
+  tab = open_paused()
+  tab.resize(390, 660)
+  tab.click("Run to close")
+  expect is_in_view(tab, css("dialog h2", text: "Summer Saturday: the lines were clear at 20:17"))
+  expect is_in_view(tab, css("dialog dt", text: "Riders"))
+}
+
+test "in a small window, New day opens at its heading" {
+  tab = open_paused()
+  tab.resize(320, 400)
+  tab.click("New day")
+  expect is_in_view(tab, css("dialog h2", text: "Start a new day"))
 }
