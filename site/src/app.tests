@@ -1,5 +1,5 @@
 import test_tabs { css }
-import ./helpers { open_paused }
+import ./helpers { clock_of, is_in_view, open_paused }
 
 with test_tabs
 
@@ -9,6 +9,21 @@ test "the page fits a phone, a tablet and a laptop" {
   for width in [340, 760, 1100] {
     tab.resize(width, 800)
     expect not tab.overflows_horizontally(css("html"))
+  }
+}
+
+test "in any window, every dialog opens at its top, and a stray Enter starts no new day" {
+  set_time_limit(120s)
+  tab = open_paused()
+  (width, height) = each((320, 400), (390, 660), (740, 360), (1280, 800))
+  tab.resize(width, height)
+  for opener in ["How it works", "New day", "Run to close"] {
+    tab.click(opener)
+    expect is_in_view(tab, css("dialog h2"))
+    time = clock_of(tab)
+    tab.press("enter")
+    expect clock_of(tab) == time
+    tab.press("escape")
   }
 }
 
