@@ -24,7 +24,7 @@ You take over at noon on a busy Saturday. A train of five rows of four leaves ev
 - **Send in a party of your own,** and follow it on its ticket, where you can put off its return time.
 - **Play the day out,** and try it again from 10:00. Each crowd always brings the same guests, and the browser keeps your last 12 results. A reload brings back the tab's day and settings, paused. If the browser's storage is full, they're as they were last saved. A day ends with its tab, and a new tab starts afresh at noon.
 
-P pauses, S skips 15 minutes, and ? opens the guide. Point at a chart for its figures, or Tab to it and use the arrow keys. They keep up with the day, and stay in view until you leave the bar or press Escape.
+P pauses, S skips 15 minutes, and ? opens the guide. A dialog opens at its heading, where Enter does nothing and Escape closes it. Point at a chart for its figures, or Tab to it and use the arrow keys. They keep up with the day, and stay in view until you leave the bar or press Escape.
 
 ## An overbooked minimum
 
@@ -91,6 +91,7 @@ The proofs leave out three things:
 - That a return time is refused a move only for the five reasons above, against a slow model. Also that the button moves only your own party, and what the ticket says, including that "Moved from" goes on naming the first time.
 - That a day comes to an end with every guest accounted for, and that nobody gets in before their slot, or after it without a breakdown or a clearing. The test follows every party through whole days of random stops, clearings, settings, parties of your own and moved times.
 - That a chart's figures stay in view and are those of the day as it stands, by pointer and by keyboard.
+- That each dialog opens at its top, in four sizes of window.
 - That a reload brings back the same day.
 - The crowd, the last rider's wait, and the forecast. Your own parties don't change who comes, or their habits.
 

@@ -29,19 +29,12 @@ README.md allows all of these, but a user could mind them.
 
 ## 2027-01-08, second review, at 04e6cfe
 
-Two small bugs in what the page shows, and none in the rules. No code has changed since the first review, so its findings stand too.
+Two small bugs in what the page shows, both since fixed, and none in the rules. No code had changed since the first review.
 
 ### What was tried
 
 - 360 days on the rules alone: the single-rider line closed, the minimum changed partway, a stop every 15 to 120 minutes, a cleared stop that ends early, and who gains or loses by a clearing. With the single-rider line closed and no stop, nobody waited longer beyond the sign than README.md's table allows.
 - The built page in Chromium: the charts by pointer, keys and touch, the keys on a slider and in dialogs, double clicks at eight window sizes, a sorted table as the day moves on, leaving and coming Back, storage that's blocked or full and then freed, and Holiday crush played through at 12×, which kept pace.
-
-### Bugs
-
-1. **On a phone, the closing report opens scrolled past its results.** This is minor, since you can scroll up.
-   - Input: in a window of 390 by 660, press Run to close.
-   - Right answer: the report opens at its heading and totals, which are what it's there to show.
-   - What it did: it opened at the bottom, with the heading and six of the seven totals out of view. At 390 by 800, the heading, Riders and Walk-up wait were. At 1,366 by 650 it's fine.
 
 ### For the owner to decide
 

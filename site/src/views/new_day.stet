@@ -1,4 +1,5 @@
-// The two dialogs that lead to a new day: one that's asked for, and the report at closing.
+// The two dialogs that lead to a new day: one that's asked for, and the report at closing. Each
+// starts with the focus on its heading, so that it opens at its top and a stray Enter picks no crowd.
 import widgets/dialog { Dialog }
 import ../console
 import ../rules/clock { time_text }
@@ -15,10 +16,10 @@ pub view NewDayButton() {
   <button on.click={console.show_dialog(:new_day)}>"New day"</button>
   if console.dialog == :new_day {
     <Dialog class="roomy" aria-label="Start a new day" on.close={console.show_dialog(none)}>
-      <h2>"Start a new day"</h2>
+      <h2 tabindex="-1" autofocus>"Start a new day"</h2>
       <CrowdPicker/>
       <footer>
-        <button autofocus on.click={console.show_dialog(none)}>"Stay with this day"</button>
+        <button on.click={console.show_dialog(none)}>"Stay with this day"</button>
       </footer>
     </Dialog>
   }
@@ -29,12 +30,12 @@ pub view ClosingReport() {
 
   if not @is_dismissed {
     <Dialog class="roomy" aria-label="Closing report" on.close={@is_dismissed = true}>
-      <h2>"{console.day.crowd.label}: the lines were clear at {time_text(console.day.now)}"</h2>
+      <h2 tabindex="-1" autofocus>"{console.day.crowd.label}: the lines were clear at {time_text(console.day.now)}"</h2>
       <Scorecard/>
       <h3>"Open again tomorrow"</h3>
       <CrowdPicker/>
       <footer>
-        <button class="primary" autofocus on.click={@is_dismissed = true}>
+        <button class="primary" on.click={@is_dismissed = true}>
           "Look back over the day"
         </button>
       </footer>
