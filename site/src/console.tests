@@ -1,4 +1,4 @@
-import test_tabs { BrowserTab, css, open_tab }
+import test_tabs { BrowserTab, css, open_tab, wait }
 import ./helpers { clock_of, open_paused, skip }
 
 with test_tabs
@@ -72,4 +72,13 @@ test "the day starts at noon and plays on, even if its diary can't be read or sa
   tab.set_storage_full(true)
   skip(tab, 15)
   expect clock_of(tab) == "12:15"
+}
+
+test "a day that's paused at 12:00 waits there after a reload, and a new tab still plays" {
+  tab = open_paused()
+  tab.reload()
+  other = open_tab("/")
+  wait(3500ms)
+  expect clock_of(tab) == "12:00" and tab.is_visible("Play")
+  expect clock_of(other) == "12:03"
 }
