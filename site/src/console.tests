@@ -82,3 +82,18 @@ test "a day that's paused at 12:00 waits there after a reload, and a new tab sti
   expect clock_of(tab) == "12:00" and tab.is_visible("Play")
   expect clock_of(other) == "12:03"
 }
+
+test "however little has been done in a tab, a reload leaves its day waiting where it was" {
+  tab = open_tab("/")
+  tab.set_frame_rate(4)
+  if each(none, "Pause", "12×", "Party of 2", "How it works", "New day", "Take turns")
+      is some(label) {
+    tab.click(label)
+  }
+
+  wait(each(0s, 1500ms))
+  time = clock_of(tab)
+  tab.reload()
+  wait(3s)
+  expect clock_of(tab) == time and tab.is_visible("Play")
+}
