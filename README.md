@@ -92,7 +92,7 @@ The proofs leave out three things:
 - That a day comes to an end with every guest accounted for, and that nobody gets in before their slot, or after it without a breakdown or a clearing. The test follows every party through whole days of random stops, clearings, settings, parties of your own and moved times.
 - That a chart's figures stay in view and are those of the day as it stands, by pointer and by keyboard.
 - That each dialog opens at its top, in four sizes of window.
-- That a reload brings back the same day.
+- That a reload brings back the same day, paused.
 - The crowd, the last rider's wait, and the forecast. Your own parties don't change who comes, or their habits.
 
 ### How good the forecast is

@@ -2,7 +2,7 @@
 
 ## 2027-01-08, at 0fec0f5
 
-One small bug, and none in the rules for trains, passes or slots.
+One small bug, since fixed, and none in the rules for trains, passes or slots.
 
 ### What was tried
 
@@ -10,13 +10,6 @@ One small bug, and none in the rules for trains, passes or slots.
 - 2,916 days with a stop of 50, 110 or 200 minutes, cleared or not, to compare the sign with the waits.
 - In Chromium: the ticket's tests, and a random day with each crowd, which had 40 moved times and 42 reloads in all. Every reload showed the same page.
 - Also in Chromium: putting a time off 18 times to 19:45–20:00, a stop from noon to 02:35 with 9,000 in line, the keys after buttons, switches and dialogs, sorting Past days, and the totals at 12 widths from 390 to 1,920.
-
-### Bugs
-
-1. **A day that's paused at 12:00 starts playing after a reload.** This is minor, and no data is lost.
-   - Input: open a new tab, press Pause while the clock still says 12:00, and reload without doing anything else.
-   - Right answer: it stays paused at 12:00, since README.md says "A reload brings back the tab's day and settings, paused."
-   - What it did: it played on, and said 12:03 three seconds later. Once a minute has passed, a reload does come back paused.
 
 ### For the owner to decide
 

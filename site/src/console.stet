@@ -98,6 +98,9 @@ pub fn advance(minutes: Int) {
 
 pub fn run_to_close() { advance(Int.max_value()) }
 
+// The day is saved before its first move, or a reload would be taken for a new tab.
+task save_at_once { @saved.set(@shift.diary) }
+
 task keep_time {
   run while @is_playing
 

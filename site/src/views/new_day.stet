@@ -1,5 +1,6 @@
 // The two dialogs that lead to a new day: one that's asked for, and the report at closing. Each
-// starts with the focus on its heading, so that it opens at its top and a stray Enter picks no crowd.
+// starts with the focus on its heading, so that it opens at its top and a stray Enter picks no
+// crowd.
 import widgets/dialog { Dialog }
 import ../console
 import ../rules/clock { time_text }
@@ -30,14 +31,14 @@ pub view ClosingReport() {
 
   if not @is_dismissed {
     <Dialog class="roomy" aria-label="Closing report" on.close={@is_dismissed = true}>
-      <h2 tabindex="-1" autofocus>"{console.day.crowd.label}: the lines were clear at {time_text(console.day.now)}"</h2>
+      <h2 tabindex="-1" autofocus>
+        "{console.day.crowd.label}: the lines were clear at {time_text(console.day.now)}"
+      </h2>
       <Scorecard/>
       <h3>"Open again tomorrow"</h3>
       <CrowdPicker/>
       <footer>
-        <button class="primary" on.click={@is_dismissed = true}>
-          "Look back over the day"
-        </button>
+        <button class="primary" on.click={@is_dismissed = true}>"Look back over the day"</button>
       </footer>
     </Dialog>
   }
