@@ -8,11 +8,6 @@ It's written in Stet, whose pages are experimental, and has been tried only in C
     stet prove
     stet test
 
-## Open questions
-
-- Should "Half an hour later" work while return times are paused? It's refused, since no slot may gain a promise then.
-- If the slot half an hour on has no room, should a press go on to the next one that has? It's refused, so a press always means just 30 minutes.
-
 ## Using it
 
 You take over at noon on a busy Saturday. A train of five rows of four leaves every minute.
@@ -55,6 +50,8 @@ A moved time is a new promise, so it comes only from what's left. The button is 
 3. Return times are paused.
 4. The new slot would begin before the repair is due to end.
 5. The new slot hasn't a free seat for every member, once the party's old seats are released.
+
+A press means just 30 minutes, so it never skips a full slot.
 
 A pass becomes an all-day one when a stopped minute of its slot has passed, so it can still be moved in the minute that the stop begins. Of the parties that reach the gate in one minute, a moved one goes behind those who already had that slot.
 

@@ -15,7 +15,7 @@ One small bug, since fixed, and none in the rules for trains, passes or slots.
 
 README.md allows all of these, but a user could mind them.
 
-1. **On a busy day, "Half an hour later" stops working well before the return time.** From a new tab, take 13:00–13:15 for a party of 4. From 12:28 until the party comes back, the button is disabled for lack of room, though at 12:30 the kiosk is offering 13:45–14:00. So it's no help when lunch runs long. Should a press go on to the next free slot? That's README.md's second open question.
+1. **On a busy day, "Half an hour later" stops working well before the return time.** From a new tab, take 13:00–13:15 for a party of 4. From 12:28 until the party comes back, the button is disabled for lack of room, though at 12:30 the kiosk is offering 13:45–14:00. So it's no help when lunch runs long. The owner has since settled this as built: a press never skips a full slot.
 2. **The forecast can be 26 minutes short, even for a stop that it knows of.** On Holiday crush with a minimum of 4, press Lift motor at 13:30, add 15 minutes ten times, and clear the lines. A party that joins at 17:29 is told 55 minutes and waits 81. The worst case that README.md names is 21. At the usual minimum of 8, the worst that I saw was 12.
 3. **A return time doesn't limit the wait in the return line.** On Holiday crush with the usual settings, press Lift motor at 18:45. A party that comes in its own slot, after the repair, waits up to 57 minutes. With a minimum of 4 and Longest wait, it's 81.
 4. **A single train can fall well short of the walk-up minimum.** At a minimum of 14 with no stop, 14% to 29% of trains did while walk-up guests were waiting, depending on the crowd, and one took only 8. Over the day, the line still averaged more than 14 a train while it had guests waiting.
