@@ -64,6 +64,7 @@ pub fn plan(passes: [Pass], outlook: Outlook) -> List<SlotPlan> {
       plans[done].free == 0 or can_promise(passes, outlook, done, plans[done].free)
     }
 
+    // What's due by the end of this slot is what was due before it, and its own bookings.
     proof due_grows_by_bookings(passes, slot)
     trains = (slot_end(slot) - outlook.running_from).clamp(0, slot_minutes)
     spare = trains * per_train - bookings[slot]
