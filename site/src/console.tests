@@ -1,4 +1,4 @@
-import test_tabs { BrowserTab, css, open_tab, wait }
+import test_tabs { BrowserTab, css, open_blank_tab, open_tab, wait }
 import ./helpers { clock_of, open_paused, skip }
 
 with test_tabs
@@ -96,4 +96,32 @@ test "however little has been done in a tab, a reload leaves its day waiting whe
   tab.reload()
   wait(3s)
   expect clock_of(tab) == time and tab.is_visible("Play")
+}
+
+test "once the storage is full, a reload brings back the day as it was last saved" {
+  tab = open_paused()
+  skip(tab, 15)
+  tab.set_storage_full(true)
+  tab.click("Take 13:15–13:30")
+  skip(tab, 15)
+  expect clock_of(tab) == "12:30" and tab.count(css(".ticket")) == 1
+  tab.reload()
+  expect clock_of(tab) == "12:15" and tab.is_visible("Play") and tab.count(css(".ticket")) == 0
+}
+
+// Tabs hold this very text, so don't change it to follow the code.
+const saved_shift = `{"crowd":"quiet","moves":[{"choose":{"share":11,"merge":"take_turns","has_single_line":false,"is_issuing":true,"method":"last_rider","padding":5}},{"send_to_line":2},"let_a_minute_pass",{"send_for_slot":4},"postpone",{"stop":"sensor"},"extend_stop","clear_lines","restart"]}`
+
+test "a saved day with every kind of move and setting still opens" {
+  tab = open_blank_tab()
+  tab.store(:session, "shift", saved_shift)
+  tab.visit("/")
+  expect clock_of(tab) == "10:01" and tab.is_visible("Play") and tab.is_visible("Running")
+  expect tab.is_visible("11 of 20 seats") and tab.is_visible("+5 min")
+  expect tab.texts(css(".desk [aria-pressed=true]"))[..2] == ["Take turns", "Last rider's wait"]
+  expect tab.is_checked("Hand out return times")
+    and not tab.is_checked("Open the single-rider line")
+  expect tab.is_visible("10:45–11:00") and tab.is_visible("Moved from 10:15–10:30")
+  figures = tab.texts(css(".totals .figure"))
+  expect figures[0] == "20" and figures[5] == "34"
 }

@@ -234,3 +234,36 @@ test "with room for everyone, the last party in gets the last of the return time
   tab.click("Clear the lines")
   expect headcounts(tab) == nobody and headline(tab) == "14:30–14:45"
 }
+
+// Shuts the closing report, and reads the minutes stopped and the riders from Past days.
+fn stopped_and_riders(tab: BrowserTab) -> List<Text> {
+  tab.click("Look back over the day")
+  tab.click("Past days")
+  tab.texts(css("tbody td"))[3..5].list()
+}
+
+test "with a stop every hour, much of the backlog comes only at closing, and all of it rides" {
+  tab = open_paused()
+  for hour in 12..=19 {
+    tab.click("Sensor trip, 10 min")
+    skip(tab, if hour < 19 { 60 } else { 45 })
+  }
+
+  expect clock_of(tab) == "19:45" and headcounts(tab)[1] == "0 guests"
+  expect tab.is_visible("Backlog: 636 of 1,028 guests have ridden")
+  tab.click("Run to close")
+  expect tab.is_visible("Summer Saturday: the lines were clear at 20:35")
+  expect stopped_and_riders(tab) == ["80 min", "11,053"]
+  expect tab.is_visible("Backlog: 1,028 of 1,028 guests have ridden")
+}
+
+test "a repair can run past midnight, and those in line still ride" {
+  tab = open_paused()
+  skip(tab, 465)
+  tab.click("Lift motor, 50 min")
+  for _ in 0..14 { tab.click("Needs 15 min more") }
+  expect tab.is_visible("Reopens at 00:05")
+  tab.click("Run to close")
+  expect tab.is_visible("Summer Saturday: the lines were clear at 00:27")
+  expect stopped_and_riders(tab) == ["260 min", "12,118"]
+}

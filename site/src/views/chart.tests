@@ -1,5 +1,5 @@
 import test_tabs { BrowserTab, css, open_tab, role, wait }
-import ../helpers { clock_of, open_paused }
+import ../helpers { clock_of, open_paused, skip }
 
 with test_tabs
 
@@ -115,4 +115,14 @@ test "a bar that a clearing takes away takes its figures with it" {
   expect tips(tab).size == 1
   tab.press_in("Clear the lines", "enter")
   expect tips(tab).is_empty()
+}
+
+test "if a new day has fewer bars, Tab reaches the chart at its first" {
+  tab = open_paused()
+  tab.press_in(css("#sign-band-0"), "end")
+  for label in ["New day", "Quiet Tuesday", "Pause"] { tab.click(label) }
+  expect clock_of(tab) == "10:00"
+  skip(tab, 15)
+  tab.focus(css("#seats-band-0"))
+  expect tip_after(tab, "tab") == "Joined from 10:00: told 5 min, waited 1"
 }

@@ -238,3 +238,27 @@ test "a time can't be put off into a slot that the crowd has filled" {
   skip(tab, 60)
   expect_refused(tab, "13:00–13:15", "The later slot has no room for your party.")
 }
+
+test "a ticket keeps its moved time and its sending out, through a reload and after the ride" {
+  tab = postponed_from_one(4, 1)
+  skip(tab, 75)
+  tab.type("Walk-up minimum", "14")
+  skip(tab, 30)
+  expect ticket(tab)[1] == "97 ahead of you"
+  tab.click("Sensor trip, 10 min")
+  tab.click("Clear the lines")
+  sent_out = "You were sent out at 13:45, when the lines were cleared."
+  for _ in 0..2 {
+    expect ticket(tab)[1..]
+      == ["Valid all day", "Come back any time before 20:00.", moved, sent_out]
+    tab.reload()
+  }
+
+  run_to_close(tab)
+  expect ticket(tab)[1..] == [
+    "Rode at 15:22",
+    "You waited 50 min, and sat in row 1. You used an all-day pass.",
+    moved,
+    sent_out,
+  ]
+}

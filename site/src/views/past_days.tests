@@ -1,5 +1,5 @@
 import json
-import test_tabs { BrowserTab, css, wait }
+import test_tabs { BrowserTab, css, open_blank_tab, role, wait }
 import ../helpers {
   clear_for_the_lift, guests_of, later, mean, open_paused, play_a_breakdown, skip,
 }
@@ -111,4 +111,43 @@ test "saved text that can't be read doesn't stop a day from being listed" {
   finish(tab)
   tab.click("Past days")
   expect tab.texts(css("tbody td:first-child")) == ["1"]
+}
+
+test "pressing the Riders heading sorts the days by their riders, up and then down" {
+  tab = open_paused()
+  for crowd in ["Holiday crush", "Quiet Tuesday"] {
+    tab.click("Run to close")
+    tab.click(crowd)
+  }
+
+  finish(tab)
+  tab.click("Past days")
+  riders = css("tbody td:nth-child(5)")
+  expect tab.texts(riders) == ["10,114", "12,655", "12,305"]
+  tab.click(role(:button, "Riders"))
+  expect tab.texts(riders) == ["10,114", "12,305", "12,655"]
+  tab.click(role(:button, "Riders"))
+  expect tab.texts(riders) == ["12,655", "12,305", "10,114"]
+}
+
+// Browsers hold this very text, so don't change it to follow the code.
+const saved_days = `[{"number":1,"crowd":"busy","share":8,"merge":"returns_first","stopped":50,"riders":11315,"walk_up":27,"returning":5,"fair":89,"sent_out":384,"stood":11,"hours_in_line":3312}]`
+
+test "a saved day with every figure is still listed" {
+  tab = open_blank_tab()
+  tab.store(:local, "past-days", saved_days)
+  tab.visit("/")
+  tab.click("Past days")
+  expect tab.texts(css("tbody td")) == [
+    "1",
+    "Summer Saturday",
+    "8 seats · Returns first",
+    "50 min",
+    "11,315",
+    "27 min",
+    "5 min",
+    "89%",
+    "384 · stood 11 min",
+    "3,312",
+  ]
 }
