@@ -16,7 +16,7 @@ import ./train { Train }
 
 part day/minute, day/posting, day/gate, day/arrivals, day/dispatch, day/stops, day/yours
 
-// `signs` has the wait that was posted in each minute so far, or none if the entrances were shut.
+// `signs` has what `posted_wait` gave in each minute so far.
 // `turned_away` counts the guests who took no return time, and wouldn't or couldn't stand in line.
 // `moved_from` has the slot that was first given to each party that has put off its return time.
 pub type Day {

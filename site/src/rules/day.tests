@@ -59,13 +59,17 @@ test "a pass that has run out holds back no slot" {
   expect earliest is some(slot) and day.next_slot(4, usual) == slot
 }
 
+fn told(day: Day, settings: Settings) -> Int {
+  day.posted_wait(settings) else panic("the entrance is open")
+}
+
 test "a sign that repeats the last rider's wait doesn't see a breakdown" {
   settings = Settings { method: :last_rider }
   var day = busy_day_at(60)
-  (lagging, looking_ahead) = (day.posted_wait(settings), day.posted_wait(usual))
+  (lagging, looking_ahead) = (told(day, settings), told(day, usual))
   day.stop(:lift)
   expect lagging > 5 and day.posted_wait(settings) == lagging
-  expect day.posted_wait(usual) >= looking_ahead + 50
+  expect told(day, usual) >= looking_ahead + 50
 }
 
 test "a sign that has frightened everyone off comes down once the line is empty" {
@@ -74,7 +78,7 @@ test "a sign that has frightened everyone off comes down once the line is empty"
   day.stop(:lift)
   day.extend_stop(60)
   while not day.lines.walk_up.is_empty() { day.advance(settings) }
-  expect day.is_open() and day.posted_wait(settings) > 95
+  expect day.is_open() and told(day, settings) > 95
   day.advance(settings)
   expect day.posted_wait(settings) == 5
 }
@@ -139,8 +143,8 @@ test "the trains follow the minimum and the merge from the next minute on" {
 
 test "the sign follows the minimum and the merge at once" {
   day = busy_day_at(120)
-  signs = Merge.all.map(merge => day.posted_wait(Settings { merge }))
-  expect signs[0] > signs[2] and signs[0] > day.posted_wait(Settings { share: 14 })
+  signs = Merge.all.map(merge => told(day, Settings { merge }))
+  expect signs[0] > signs[2] and signs[0] > told(day, Settings { share: 14 })
 }
 
 test "a slot sells out at the seats that the minimum leaves" {

@@ -16,8 +16,8 @@ const typical_party = 3
 // The forecast expects those with all-day passes to drift back over this long.
 const drift_back_minutes = 60
 
-// The sign shows whole fives, and always rounds up.
-pub fn posted_wait(estimate: Size, padding: Size) -> Int {
+// The sign shows whole fives, so an estimate and its margin are rounded up to the next.
+pub fn round_up(estimate: Size, padding: Size) -> Int {
   claim result >= 5 and result % 5 == 0
   claim result >= estimate + padding and (result == 5 or result < estimate + padding + 5)
 

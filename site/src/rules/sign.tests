@@ -10,7 +10,7 @@ fn fives(count: Size, slot: clock.Slot, is_all_day: Bool = false) -> List<Pass> 
   List.filled_by(count, id => Pass { party: Party { id, size: 5 }, slot, is_all_day })
 }
 
-expect posted_wait(0, 0) == 5 and posted_wait(20, 0) == 20 and posted_wait(21, 5) == 30
+expect round_up(0, 0) == 5 and round_up(20, 0) == 20 and round_up(21, 5) == 30
 
 test "with no promises, the line has every train to itself" {
   expect forecast(0, [], running, :returns_first) == 0

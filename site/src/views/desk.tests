@@ -67,8 +67,8 @@ test "the sign follows the merge and its method" {
   // A forecast would add the repair, but the last rider's wait knows nothing of it.
   tab.click("Last rider's wait")
   tab.click("Lift motor, 50 min")
-  expect tab.texts(css("#walk-up .board strong"))
-    == ["{noon().posted_wait(Settings { method: :last_rider })} min"]
+  lagging = noon().posted_wait(Settings { method: :last_rider }) else panic("the entrance is open")
+  expect tab.texts(css("#walk-up .board strong")) == ["{lagging} min"]
 }
 
 test "the day goes on with return times paused, and with a margin on the sign" {

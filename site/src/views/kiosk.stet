@@ -27,7 +27,7 @@ pub view Kiosk() {
     </div>
     <div class="ways-in">
       <button
-        disabled={not @can_send or console.day.is_shut()}
+        disabled={not @can_send or console.posted_wait is none}
         on.click={console.send_to_line(@size)}
       >
         "Stand in line"

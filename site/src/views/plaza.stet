@@ -29,7 +29,7 @@ view Board(label: Str, lamps: Str) {
 }
 
 fn wait_text() -> Text {
-  if console.day.can_join_line() { "{console.posted_wait} min" } else { "Closed" }
+  if console.posted_wait is some(wait) { "{wait} min" } else { "Closed" }
 }
 
 // The board shows what a pair would get. A larger party may have to take a later slot.

@@ -12,7 +12,7 @@ fn Day.receive_crowd(edit self, posted: Int?, settings: Settings) {
   claim every visit in @lines.walk_up { (old @lines.walk_up).has(visit) or posted == visit.posted }
   claim @lines.walk_up.starts_with(old @lines.walk_up)
   claim @lines.returning == old @lines.returning
-  claim if posted is none and old @is_shut() { @lines == old @lines }
+  claim if posted is none { @lines == old @lines }
   claim every visit in old @lines.everyone() { @lines.everyone().has(visit) }
 
   for arrival in @crowd.arrivals(@now) { @receive(arrival, posted, settings) }
@@ -25,11 +25,11 @@ fn Day.receive(edit self, arrival: Arrival, posted: Int?, settings: Settings) {
   claim every visit in @lines.walk_up { (old @lines.walk_up).has(visit) or posted == visit.posted }
   claim @lines.walk_up.starts_with(old @lines.walk_up)
   claim @lines.returning == old @lines.returning
-  claim if posted is none and old @is_shut() { @lines == old @lines }
+  claim if posted is none { @lines == old @lines }
   claim every visit in old @lines.everyone() { @lines.everyone().has(visit) }
 
   party = @new_party(arrival.size)
-  is_single_line_open = settings.has_single_line and not @is_shut()
+  is_single_line_open = settings.has_single_line and posted is not none
   if party.size == 1 and is_single_line_open and @lines.singles.size < single_line_limit {
     @lines.join(Visit { party, entry: :single, joined_at: @now })
     return

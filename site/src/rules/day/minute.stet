@@ -62,14 +62,14 @@ pub fn Day.advance(edit self, settings: Settings) {
 
   // The train is loaded, and the sign is set, as the manager chose. Guests are told what it says.
   claim before Lines.load(_, share, merge) { share == settings.share and merge == settings.merge }
-  claim if not old @is_over() { @signs == old @signs + [old @sign(settings)] }
-  claim before Day.receive_crowd(_, told, _) { told == old @sign(settings) }
+  claim if not old @is_over() { @signs == old @signs + [old @posted_wait(settings)] }
+  claim before Day.receive_crowd(_, told, _) { told == old @posted_wait(settings) }
   claim before Lines.join(_, visit) {
     visit.joined_at == old @now
       and if visit.entry == :single {
         settings.has_single_line and visit.party.size == 1
       } else {
-        visit.entry == :walk_up and visit.posted == old @posted_wait(settings)
+        visit.entry == :walk_up and old @posted_wait(settings) == visit.posted
       }
   }
 
@@ -77,7 +77,7 @@ pub fn Day.advance(edit self, settings: Settings) {
   claim @stops == old @stops
 
   if @is_over() { return }
-  posted = @sign(settings)
+  posted = @posted_wait(settings)
   @signs.push(posted)
   @run_return_gate()
   spec (kept, outlook_at_gate) = (@book.passes.size, @outlook(settings))

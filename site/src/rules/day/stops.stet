@@ -22,7 +22,7 @@ pub fn Day.is_stopped(self) -> Bool {
 }
 
 // Whether a clearing has shut the walk-up and single-rider entrances for the rest of this stop.
-pub fn Day.is_shut(self) -> Bool {
+fn Day.is_shut(self) -> Bool {
   @is_stopped() and @stops.last() is some(stop) and stop.is_cleared
 }
 

@@ -6,15 +6,16 @@ pub fn Day.send_to_line(edit self, size: PartySize, settings: Settings) -> Party
   claim (result is not none) == old (@is_open() and not @is_shut())
   claim @lines.returning == old @lines.returning and @lines.singles == old @lines.singles
   claim if result is some(party) {
-    visit = Visit { party, entry: :walk_up, joined_at: @now, posted: old @posted_wait(settings) }
-    party.size == size and @lines.walk_up == old @lines.walk_up + [visit]
+    party.size == size
+      and old @posted_wait(settings) is some(posted)
+      and @lines.walk_up
+        == old @lines.walk_up + [Visit { party, entry: :walk_up, joined_at: @now, posted }]
   } else {
     @lines.walk_up == old @lines.walk_up
   }
 
-  if not @can_join_line() { return none }
+  posted = try @posted_wait(settings)
   party = @your_new_party(size)
-  posted = @posted_wait(settings)
   @lines.join(Visit { party, entry: :walk_up, joined_at: @now, posted })
   party
 }
