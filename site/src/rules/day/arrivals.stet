@@ -6,27 +6,13 @@ part of day
 pub const single_line_limit = 24
 
 fn Day.receive_crowd(edit self, posted: Int?, settings: Settings) {
-  claim @book.passes.starts_with(old @book.passes)
-  claim fit_from(old @book.passes.size, @book.passes, old @outlook(settings))
-  claim spares_the_minimum(old @book.passes, @book.passes, settings)
-  claim every visit in @lines.walk_up { (old @lines.walk_up).has(visit) or posted == visit.posted }
-  claim @lines.walk_up.starts_with(old @lines.walk_up)
-  claim @lines.returning == old @lines.returning
-  claim if posted is none { @lines == old @lines }
-  claim every visit in old @lines.everyone() { @lines.everyone().has(visit) }
+  claim @has_only_received(old self, posted, settings)
 
   for arrival in @crowd.arrivals(@now) { @receive(arrival, posted, settings) }
 }
 
 fn Day.receive(edit self, arrival: Arrival, posted: Int?, settings: Settings) {
-  claim @book.passes.starts_with(old @book.passes)
-  claim fit_from(old @book.passes.size, @book.passes, old @outlook(settings))
-  claim spares_the_minimum(old @book.passes, @book.passes, settings)
-  claim every visit in @lines.walk_up { (old @lines.walk_up).has(visit) or posted == visit.posted }
-  claim @lines.walk_up.starts_with(old @lines.walk_up)
-  claim @lines.returning == old @lines.returning
-  claim if posted is none { @lines == old @lines }
-  claim every visit in old @lines.everyone() { @lines.everyone().has(visit) }
+  claim @has_only_received(old self, posted, settings)
 
   party = @new_party(arrival.size)
   is_single_line_open = settings.has_single_line and posted is not none
@@ -41,6 +27,21 @@ fn Day.receive(edit self, arrival: Arrival, posted: Int?, settings: Settings) {
   } else {
     @turned_away += party.size
   }
+}
+
+// Arrivals only add to the book and the lines. Their return times come from what's left, and those
+// who join the walk-up line are told what's posted. If nothing is, nobody joins a line.
+spec fn Day.has_only_received(self, before: Day, posted: Int?, settings: Settings) -> Bool {
+  @book.passes.starts_with(before.book.passes)
+    and fit_from(before.book.passes.size, @book.passes, before.outlook(settings))
+    and spares_the_minimum(before.book.passes, @book.passes, settings)
+    and (every visit in @lines.walk_up {
+      before.lines.walk_up.has(visit) or posted == visit.posted
+    })
+    and @lines.walk_up.starts_with(before.lines.walk_up)
+    and @lines.returning == before.lines.returning
+    and (posted is not none or @lines == before.lines)
+    and every visit in before.lines.everyone() { @lines.everyone().has(visit) }
 }
 
 fn Day.new_party(edit self, size: PartySize) -> Party {
