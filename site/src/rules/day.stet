@@ -14,7 +14,14 @@ import ./sign
 import ./station { Lines }
 import ./train { Train }
 
-part day/minute, day/posting, day/gate, day/arrivals, day/dispatch, day/stops, day/yours
+part day/minute
+part day/guarantees
+part day/posting
+part day/gate
+part day/arrivals
+part day/dispatch
+part day/stops
+part day/yours
 
 // `signs` has what `posted_wait` gave in each minute so far.
 // `turned_away` counts the guests who took no return time, and wouldn't or couldn't stand in line.

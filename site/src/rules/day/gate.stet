@@ -1,17 +1,6 @@
 // The return gate, where a pass becomes a place in the return line.
 part of day
 
-// Whether a breakdown has run into this pass's slot, or is doing so now.
-spec fn Day.owes_all_day(self, pass: Pass) -> Bool {
-  @now < closing
-    and (pass.is_all_day or @is_stopped() and slot_start(pass.slot) <= @now < slot_end(pass.slot))
-}
-
-// Whether this is the last minute of a pass's slot, and its party still isn't at the gate.
-spec fn Day.is_no_show(self, pass: Pass) -> Bool {
-  @now + 1 == slot_end(pass.slot) and not has_come_back(pass, @now, @reopens_at())
-}
-
 fn Day.run_return_gate(edit self) {
   claim every pass in old @book.passes {
     if old @owes_all_day(pass) {
