@@ -1,8 +1,9 @@
 // The book of return times that have been handed out and not yet used.
-import ./capacity { Outlook, booked_in, can_promise, plan, planned_seats }
+import ./capacity { Outlook, booked_in, can_promise, plan, slots_on_offer }
 import ./clock { Slot, closing, slot_count, slot_end, slot_minutes, slot_start }
 import ./party { Party, PartySize, Visit, visits_of }
 import ./pass { Pass, others_than, passes_of, takes_out_one }
+import ./promises { keeps_to_the_plan }
 
 // A return time is put off by half an hour at a time.
 const slots_later = 30 / slot_minutes
@@ -15,11 +16,11 @@ pub type Book { pub readonly passes: List<Pass> }
 
 pub fn Book.new() -> Book { Book { passes: [] } }
 
-// Returns the earliest slot that has a free seat for everyone in a party.
+// Returns the earliest slot on offer that has a free seat for everyone in a party.
 pub fn Book.next_slot(self, size: PartySize, outlook: Outlook) -> Slot? {
   claim if result is some(slot) { can_promise(@passes, outlook, slot, size) }
 
-  try plan(@passes, outlook).find_where(slot => slot.free >= size)
+  try slots_on_offer(@passes, outlook).find_where(slot => slot.free >= size)
 }
 
 // Gives a party the next slot, unless there's none that starts by `latest`.
@@ -71,10 +72,9 @@ pub fn Book.issue_all_day(edit self, line: [Visit], now: Size) {
 }
 
 // A later time is a new promise, so it has to fit beside everyone else's like any other.
-pub fn Book.obstacle(self, pass: Pass, outlook: Outlook, is_issuing: Bool) -> Obstacle? {
+pub fn Book.obstacle(self, pass: Pass, outlook: Outlook) -> Obstacle? {
   claim if result is none {
-    is_issuing
-      and not pass.is_all_day
+    not pass.is_all_day
       and pass.slot + slots_later < slot_count
       and can_promise(
         others_than(pass.party, @passes),
@@ -86,7 +86,7 @@ pub fn Book.obstacle(self, pass: Pass, outlook: Outlook, is_issuing: Bool) -> Ob
 
   if pass.is_all_day { return :all_day }
   slot = Slot.of(pass.slot + slots_later) else return :past_closing
-  if not is_issuing { return :paused }
+  if not outlook.is_issuing { return :paused }
   if slot_start(slot) < outlook.running_from { return :repair }
   others = @passes.filter(other => other.party != pass.party)
   if plan(others, outlook)[slot].free < pass.party.size { :no_room } else { none }
@@ -94,9 +94,9 @@ pub fn Book.obstacle(self, pass: Pass, outlook: Outlook, is_issuing: Bool) -> Ob
 
 // Puts off a pass, and returns false if it can't. The pass goes to the back of the book, which is
 // the order at the gate, so that it gets ahead of nobody who already has the later slot.
-pub fn Book.postpone(edit self, pass: Pass, outlook: Outlook, is_issuing: Bool) -> Bool {
+pub fn Book.postpone(edit self, pass: Pass, outlook: Outlook) -> Bool {
   proved require @passes.has(pass) and passes_of(@passes, pass.party.id) == 1
-  claim result == (old @obstacle(pass, outlook, is_issuing) is none)
+  claim result == (old @obstacle(pass, outlook) is none)
   claim if result {
     @passes
       == others_than(pass.party, old @passes) + [Pass { ..pass, slot: pass.slot + slots_later }]
@@ -106,15 +106,18 @@ pub fn Book.postpone(edit self, pass: Pass, outlook: Outlook, is_issuing: Bool) 
 
   claim others_than(pass.party, @passes) == others_than(pass.party, old @passes)
   claim every id: Int { passes_of(@passes, id) == passes_of(old @passes, id) }
-  claim every slot: Slot {
-    booked_in(@passes, slot) <= booked_in(old @passes, slot)
-      or is_issuing and booked_in(@passes, slot) <= slot_minutes * (planned_seats - outlook.share)
-  }
+  claim keeps_to_the_plan(old @passes, @passes, outlook)
 
-  if @obstacle(pass, outlook, is_issuing) is not none { return false }
+  if @obstacle(pass, outlook) is not none { return false }
   proof takes_out_one(@passes, pass)
   @passes.retain(other => other.party != pass.party)
   @passes.push(Pass { ..pass, slot: pass.slot + slots_later })
+
+  // Only the later slot gains any seats.
+  prove every slot: Slot {
+    slot == pass.slot + slots_later or booked_in(@passes, slot) <= booked_in(old @passes, slot)
+  }
+
   true
 }
 

@@ -1,5 +1,5 @@
 // With this share, each slot has 60 seats to promise.
-const outlook = Outlook { now: 0, running_from: 0, share: 14, in_return_line: 0 }
+const outlook = Outlook { now: 0, running_from: 0, share: 14, is_issuing: true, in_return_line: 0 }
 
 fn book_of_fours(count: Int) -> Book {
   var book = Book()
@@ -52,11 +52,11 @@ test "a pass is put off only if the later slot holds all of its party" {
   // Slots 1 and 2 are full, and slot 3 has four seats left.
   var book = book_of_fours(44)
   (first, second) = (copy book.passes[0], copy book.passes[1])
-  expect book.postpone(first, outlook, true)
+  expect book.postpone(first, outlook)
   expect book.passes == book_of_fours(44).passes[1..] + [Pass { ..first, slot: 3 }]
   before = copy book
-  expect book.obstacle(second, outlook, true) == :no_room
-  expect not book.postpone(second, outlook, true) and book == before
+  expect book.obstacle(second, outlook) == :no_room
+  expect not book.postpone(second, outlook) and book == before
   expect book.next_slot(4, outlook) == 1
 }
 
@@ -64,24 +64,23 @@ test "a party's own seats don't stand in the way of its later time" {
   // The return line takes all the other seats up to the end of slot 3.
   book = book_of_fours(1)
   late = Outlook { ..outlook, in_return_line: 4 * 60 - 4 }
-  expect book.obstacle(book.passes[0], late, true) is none
-  expect book.obstacle(book.passes[0], Outlook { ..late, in_return_line: 4 * 60 - 3 }, true)
-    == :no_room
+  expect book.obstacle(book.passes[0], late) is none
+  expect book.obstacle(book.passes[0], Outlook { ..late, in_return_line: 4 * 60 - 3 }) == :no_room
 }
 
 test "a pass can be put off into the day's last slot, and no further" {
   var book = book_of_fours(1)
-  while book.postpone(copy book.passes[0], outlook, true) {}
+  while book.postpone(copy book.passes[0], outlook) {}
   expect book.passes.map(pass => pass.slot) == [39]
-  expect book.obstacle(book.passes[0], outlook, true) == :past_closing
+  expect book.obstacle(book.passes[0], outlook) == :past_closing
 }
 
 test "a pass isn't put off into a repair, while return times are paused, or once it's all-day" {
   var book = book_of_fours(1)
   pass = copy book.passes[0]
-  expect book.obstacle(pass, Outlook { ..outlook, running_from: 45 }, true) is none
-  expect book.obstacle(pass, Outlook { ..outlook, running_from: 46 }, true) == :repair
-  expect book.obstacle(pass, outlook, false) == :paused
+  expect book.obstacle(pass, Outlook { ..outlook, running_from: 45 }) is none
+  expect book.obstacle(pass, Outlook { ..outlook, running_from: 46 }) == :repair
+  expect book.obstacle(pass, Outlook { ..outlook, is_issuing: false }) == :paused
   book.rescue(15)
-  expect book.obstacle(book.passes[0], outlook, true) == :all_day
+  expect book.obstacle(book.passes[0], outlook) == :all_day
 }

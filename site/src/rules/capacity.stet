@@ -6,9 +6,19 @@ import ./station { Share }
 // Parties seldom fill a train exactly, so the plan counts on only this many of its seats.
 pub const planned_seats = 18
 
-// What the plan needs to know besides the passes. `running_from` is when the next train can leave.
-pub data Outlook { now: Size, running_from: Size, share: Share, in_return_line: Size }
-  where now <= running_from
+// The seats on each train that return times can have. The claims work this out for themselves, so
+// that a slip here can't hide from them.
+pub fn seats_to_promise(share: Share) -> Int { planned_seats - share }
+
+// All that decides what may be promised, besides the passes. `running_from` is when the next train
+// can leave, and `is_issuing` is false while return times are paused.
+pub data Outlook {
+  now: Size,
+  running_from: Size,
+  share: Share,
+  is_issuing: Bool,
+  in_return_line: Size,
+} where now <= running_from
 
 // How the seats that are still to leave in one slot are spoken for. `carried_over` is the part of
 // `booked` that the slot has no room for, after a stop or a rise in the walk-up share.
@@ -29,9 +39,14 @@ pub spec fn due_before(passes: [Pass], slot: Int) -> Int {
   passes.sum(pass => if pass.is_all_day or pass.slot < slot { pass.party.size } else { 0 })
 }
 
-// The rule for a new promise. Its slot is still to come, and it fits beside the existing promises
-// and the walk-up share: within that slot, between now and then, and over the rest of the day.
+// The rule for a new promise.
 pub spec fn can_promise(passes: [Pass], outlook: Outlook, slot: Int, seats: Int) -> Bool {
+  outlook.is_issuing and has_room(passes, outlook, slot, seats)
+}
+
+// The slot is still to come, and the seats fit beside the existing promises and the walk-up share:
+// within that slot, between now and then, and over the rest of the day.
+pub spec fn has_room(passes: [Pass], outlook: Outlook, slot: Int, seats: Int) -> Bool {
   (start, end) = (slot * slot_minutes, (slot + 1) * slot_minutes)
   start > outlook.now
     and start >= outlook.running_from
@@ -46,10 +61,10 @@ pub spec fn can_promise(passes: [Pass], outlook: Outlook, slot: Int, seats: Int)
 pub fn plan(passes: [Pass], outlook: Outlook) -> List<SlotPlan> {
   claim result.size == slot_count
   claim every slot in 0..slot_count {
-    result[slot].free == 0 or can_promise(passes, outlook, slot, result[slot].free)
+    result[slot].free == 0 or has_room(passes, outlook, slot, result[slot].free)
   }
 
-  per_train = planned_seats - outlook.share
+  per_train = seats_to_promise(outlook.share)
   bookings = seats_by_slot(passes)
   spare_today = spare_until_closing(passes, outlook)
   var unplaced = outlook.in_return_line + all_day_seats(passes)
@@ -61,7 +76,7 @@ pub fn plan(passes: [Pass], outlook: Outlook) -> List<SlotPlan> {
         + due_before(passes, slot)
         - outlook.seats_before(slot * slot_minutes)
     invariant every done in 0..slot {
-      plans[done].free == 0 or can_promise(passes, outlook, done, plans[done].free)
+      plans[done].free == 0 or has_room(passes, outlook, done, plans[done].free)
     }
 
     // What's due by the end of this slot is what was due before it, and its own bookings.
@@ -69,8 +84,8 @@ pub fn plan(passes: [Pass], outlook: Outlook) -> List<SlotPlan> {
     trains = (slot_end(slot) - outlook.running_from).clamp(0, slot_minutes)
     spare = trains * per_train - bookings[slot]
     backlog = min(unplaced, max(0, spare))
-    is_on_offer = slot_start(slot) > outlook.now and trains == slot_minutes
-    free = if is_on_offer { max(0, min(spare - backlog, spare_today)) } else { 0 }
+    is_bookable = slot_start(slot) > outlook.now and trains == slot_minutes
+    free = if is_bookable { max(0, min(spare - backlog, spare_today)) } else { 0 }
     plans.push(SlotPlan {
       walk_up: trains * outlook.share,
       booked: bookings[slot],
@@ -85,14 +100,21 @@ pub fn plan(passes: [Pass], outlook: Outlook) -> List<SlotPlan> {
   plans
 }
 
+// The plan that new return times are given from. While they're paused it has no slots, though
+// `plan` goes on counting the free seats, for the chart.
+pub fn slots_on_offer(passes: [Pass], outlook: Outlook) -> List<SlotPlan> {
+  if outlook.is_issuing { plan(passes, outlook) } else { [] }
+}
+
 // No more guests than this can be given return times just now, however small their parties.
 pub fn seats_on_offer(passes: [Pass], outlook: Outlook) -> Int {
-  min(plan(passes, outlook).sum(slot => slot.free), max(0, spare_until_closing(passes, outlook)))
+  free = slots_on_offer(passes, outlook).sum(slot => slot.free)
+  min(free, max(0, spare_until_closing(passes, outlook)))
 }
 
 fn spare_until_closing(passes: [Pass], outlook: Outlook) -> Int {
   promised = outlook.in_return_line + passes.sum(pass => pass.party.size)
-  max(0, closing - outlook.running_from) * (planned_seats - outlook.share) - promised
+  max(0, closing - outlook.running_from) * seats_to_promise(outlook.share) - promised
 }
 
 // The guests who are promised a coming slot beyond what its trains can carry, if they all run.
@@ -104,7 +126,7 @@ pub fn overbooked(passes: [Pass], now: Int, share: Share) -> Int {
   var guests = 0
   for slot, booked in seats_by_slot(passes) {
     if slot_start(slot) > now {
-      guests += max(0, booked - slot_minutes * (planned_seats - share))
+      guests += max(0, booked - slot_minutes * seats_to_promise(share))
     }
   }
 

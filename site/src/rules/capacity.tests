@@ -1,7 +1,13 @@
 import ./party { Party }
 
 // With this share, each slot has 15 trains with 10 seats to promise.
-const at_opening = Outlook { now: 0, running_from: 0, share: 8, in_return_line: 0 }
+const at_opening = Outlook {
+  now: 0,
+  running_from: 0,
+  share: 8,
+  is_issuing: true,
+  in_return_line: 0,
+}
 
 fn fives(count: Size, slot: Slot, is_all_day: Bool = false) -> List<Pass> {
   List.filled_by(count, id => Pass { party: Party { id, size: 5 }, slot, is_all_day })
@@ -30,8 +36,14 @@ test "promises that a repair will run into are carried past it" {
 }
 
 test "nothing is offered early if the end of the day is overpromised" {
-  outlook = Outlook { now: 550, running_from: 550, share: 14, in_return_line: 0 }
+  outlook = Outlook { ..at_opening, now: 550, running_from: 550, share: 14 }
   expect plan(fives(40, 39), outlook).all(slot => slot.free == 0)
+}
+
+test "while return times are paused nothing is on offer, though the plan still has free seats" {
+  paused = Outlook { ..at_opening, is_issuing: false }
+  expect seats_on_offer([], at_opening) == 39 * 150 and seats_on_offer([], paused) == 0
+  expect plan([], paused) == plan([], at_opening)
 }
 
 // A slot can take as many seats as the tightest run of slots that ends with it.
@@ -67,7 +79,14 @@ test "the plan offers every seat that it safely can" (
 ) {
   passes = batches.first_items(8)
     .flat_map(((count, slot, is_all_day)) => fives(count % 50, slot, is_all_day: is_all_day))
-  outlook = Outlook { now: now % 40, running_from: now % 40 + repair % 40, share, in_return_line }
+  outlook = Outlook {
+    ..at_opening,
+    now: now % 40,
+    running_from: now % 40 + repair % 40,
+    share,
+    in_return_line,
+  }
+
   for slot, planned in plan(passes, outlook)[..12] {
     expect planned.free == slow_free(passes, outlook, slot)
   }

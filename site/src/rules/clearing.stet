@@ -1,20 +1,17 @@
 // Clearing the lines during a stop: who leaves with a pass, and who has to stay.
 import ./book { Book }
-import ./capacity { Outlook, booked_in, planned_seats, seats_on_offer }
-import ./clock { Slot, closing, slot_minutes, slot_start }
+import ./capacity { Outlook, seats_on_offer }
+import ./clock { closing, slot_start }
 import ./party { Visit, headcount, visits_of }
 import ./pass { Pass, has_sent_out, passes_of }
-import ./promises { all_day_from, fit_from, spares_the_minimum }
-import ./settings { Settings }
+import ./promises { all_day_from, fit_from, keeps_to_the_plan }
 import ./station { Lines }
 
 // The book and the lines as a clearing leaves them, and the parties that it sends out.
 pub data Clearing { book: Book, lines: Lines, sent_out: List<Visit> }
 
-pub fn clear(take book: Book, lines: Lines, outlook: Outlook, settings: Settings) -> Clearing {
-  proved require outlook.now < closing
-    and lines.is_sorted_by_entry()
-    and outlook.share == settings.share
+pub fn clear(take book: Book, lines: Lines, outlook: Outlook) -> Clearing {
+  proved require outlook.now < closing and lines.is_sorted_by_entry()
 
   // Each party either keeps its waiting time or is sent out, and is then given one pass.
   claim is_permutation(result.sent_out + result.lines.everyone(), lines.everyone())
@@ -37,7 +34,7 @@ pub fn clear(take book: Book, lines: Lines, outlook: Outlook, settings: Settings
     in_return_line: 0,
   })
 
-  claim spares_the_minimum(old book.passes, result.book.passes, settings)
+  claim keeps_to_the_plan(old book.passes, result.book.passes, outlook)
 
   // No new pass has run out already.
   claim every pass in result.book.passes {
@@ -51,11 +48,7 @@ pub fn clear(take book: Book, lines: Lines, outlook: Outlook, settings: Settings
 
   // The sort is stable, so a tie goes to the walk-up line, and then by place in line.
   waiting = (lines.walk_up + lines.singles).sorted_by(visit => visit.joined_at)
-  staying = if settings.is_issuing {
-    issue_to_back(edit book, waiting, emptied)
-  } else {
-    waiting.size
-  }
+  staying = issue_to_back(edit book, waiting, emptied)
 
   var left = Lines {}
   for at, visit in waiting[..staying] {
@@ -113,8 +106,5 @@ spec fn adds_times_for(visits: [Visit], before: [Pass], after: [Pass], outlook: 
     and (every id: Int {
       passes_of(after, id) == passes_of(before, id) + visits_of(visits, id)
     })
-    and every slot: Slot {
-      booked_in(after, slot) <= booked_in(before, slot)
-        or booked_in(after, slot) <= slot_minutes * (planned_seats - outlook.share)
-    }
+    and keeps_to_the_plan(before, after, outlook)
 }

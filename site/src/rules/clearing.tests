@@ -1,8 +1,7 @@
 import ./party { Entry, Party, PartySize }
 
 // Only the day's last slot is on offer, and with this share it has 60 seats to promise.
-const late = Outlook { now: 570, running_from: 585, share: 14, in_return_line: 0 }
-const generous = Settings { share: 14 }
+const late = Outlook { now: 570, running_from: 585, share: 14, is_issuing: true, in_return_line: 0 }
 
 fn visit(id: Int, size: PartySize, entry: Entry, joined_at: Int) -> Visit {
   Visit { party: Party { id, size }, entry, joined_at }
@@ -22,8 +21,7 @@ fn ids(visits: [Visit]) -> List<Int> { visits.map(visit => visit.party.id) }
 test "the return line gets all-day passes, even if return times are paused or all gone" {
   (book, is_issuing) = (book_with_free(0), each(true, false))
   lines = Lines { returning: [visit(1, 6, :return_time, 560), visit(2, 2, :all_day, 565)] }
-  cleared =
-    clear(book, lines, Outlook { ..late, in_return_line: 8 }, Settings { ..generous, is_issuing })
+  cleared = clear(book, lines, Outlook { ..late, is_issuing, in_return_line: 8 })
   expect cleared.lines.is_empty() and cleared.sent_out == lines.returning
   expect cleared.book.passes[60..].map(pass => (pass.party.id, pass.is_all_day))
     == [(1, true), (2, true)]
@@ -36,8 +34,7 @@ test "the longest standing stay first, and a tie goes to the walk-up line and th
   }
 
   seats = each(0..=6)
-  expect ids(clear(book_with_free(seats), lines, late, generous).sent_out)
-    == [5, 9, 3, 2, 1, 4][6 - seats..]
+  expect ids(clear(book_with_free(seats), lines, late).sent_out) == [5, 9, 3, 2, 1, 4][6 - seats..]
 }
 
 fn walk_ups(sizes: [PartySize]) -> List<Visit> {
@@ -47,7 +44,7 @@ fn walk_ups(sizes: [PartySize]) -> List<Visit> {
 test "a party that's too large for what's left stays as it was, and so do all in front of it" {
   walk_up = walk_ups([1, 2, 5, 3])
   (seats, staying) = each((2, 4), (3, 3), (7, 3), (8, 2), (10, 1), (11, 0))
-  cleared = clear(book_with_free(seats), Lines { walk_up }, late, generous)
+  cleared = clear(book_with_free(seats), Lines { walk_up }, late)
   expect cleared.sent_out == walk_up[staying..]
   expect cleared.lines == Lines { walk_up: walk_up[..staying] }
 }
@@ -70,8 +67,8 @@ fn book_with_gaps(gaps: [Int]) -> Book {
 
 test "everyone goes if they all fit, even where all but the first wouldn't" {
   (book, walk_up) = (book_with_gaps([4, 7, 5]), walk_ups([1, 4, 5, 3, 3]))
-  expect ids(clear(book, Lines { walk_up }, evening, generous).sent_out) == [0, 1, 2, 3, 4]
-  expect ids(clear(book, Lines { walk_up: walk_up[1..] }, evening, generous).sent_out) == [2, 3, 4]
+  expect ids(clear(book, Lines { walk_up }, evening).sent_out) == [0, 1, 2, 3, 4]
+  expect ids(clear(book, Lines { walk_up: walk_up[1..] }, evening).sent_out) == [2, 3, 4]
 }
 
 type Gap = Int where -6 <= it <= 12
@@ -94,7 +91,7 @@ test "however the last seats are scattered, no more parties stay than have to" (
     }
   }
 
-  cleared = clear(book, Lines { walk_up }, evening, generous)
+  cleared = clear(book, Lines { walk_up }, evening)
   expect cleared.lines.walk_up == walk_up[..fewest] and cleared.book.passes == passes
 }
 
@@ -104,6 +101,6 @@ test "the return line's seats are kept for it, and counted once" {
     singles: List.filled_by(10, id => visit(2 + id, 1, :single, 550)),
   }
 
-  cleared = clear(book_with_free(10), lines, Outlook { ..late, in_return_line: 4 }, generous)
+  cleared = clear(book_with_free(10), lines, Outlook { ..late, in_return_line: 4 })
   expect ids(cleared.lines.singles) == [2, 3, 4, 5]
 }

@@ -87,7 +87,8 @@ pub fn Day.is_over(self) -> Bool {
 }
 
 pub fn Day.outlook(self, settings: Settings) -> Outlook {
-  claim result.now == @now and result.share == settings.share
+  claim result.now == @now
+  claim result.share == settings.share and result.is_issuing == settings.is_issuing
   claim result.running_from == if @is_stopped() { @reopens_at() } else { @now }
   claim result.in_return_line == returning_guests(@lines.everyone())
 
@@ -95,12 +96,13 @@ pub fn Day.outlook(self, settings: Settings) -> Outlook {
     now: @now,
     running_from: if @is_stopped() { @reopens_at() } else { @now },
     share: settings.share,
+    is_issuing: settings.is_issuing,
     in_return_line: headcount(@lines.returning),
   }
 }
 
 pub fn Day.next_slot(self, size: PartySize, settings: Settings) -> Slot? {
-  if settings.is_issuing { @book.next_slot(size, @outlook(settings)) } else { none }
+  @book.next_slot(size, @outlook(settings))
 }
 
 fn Day.offer_slot(edit self, party: Party, latest: Int, settings: Settings) -> Slot? {
@@ -109,7 +111,6 @@ fn Day.offer_slot(edit self, party: Party, latest: Int, settings: Settings) -> S
     can_promise(old @book.passes, old @outlook(settings), slot, party.size)
   }
 
-  if not settings.is_issuing { return none }
   outlook = @outlook(settings)
   @book.issue(party, outlook, latest)
 }

@@ -1,5 +1,5 @@
 // How the book of passes may grow. Only claims use these, to compare it before and after a change.
-import ./capacity { Outlook, booked_in, can_promise }
+import ./capacity { Outlook, booked_in, can_promise, planned_seats }
 import ./clock { Slot, slot_minutes }
 import ./party { Visit }
 import ./pass { Pass }
@@ -36,7 +36,19 @@ pub spec fn all_day_from(first: Int, passes: [Pass], line: [Visit]) -> Bool {
   }
 }
 
+// The plan's own cap, which counts on 18 seats a train: no slot gains a promise beyond what those
+// leave after the minimum, and none gains any while return times are paused.
+pub spec fn keeps_to_the_plan(before: [Pass], after: [Pass], outlook: Outlook) -> Bool {
+  every slot: Slot {
+    booked_in(after, slot) <= booked_in(before, slot)
+      or outlook.is_issuing
+        and booked_in(after, slot) <= slot_minutes * (planned_seats - outlook.share)
+  }
+}
+
 // What walk-up guests rely on: no slot gains a promise of the seats that are set aside for them.
+// This is looser than `keeps_to_the_plan` on purpose. It goes by a train's 20 real seats and by the
+// manager's own settings, so it would still catch a wrong `planned_seats` or a wrong Outlook.
 pub spec fn spares_the_minimum(before: [Pass], after: [Pass], settings: Settings) -> Bool {
   every slot: Slot {
     booked_in(after, slot) <= booked_in(before, slot)

@@ -1,5 +1,5 @@
 // The wait that's posted at the walk-up entrance.
-import ./capacity { Outlook, planned_seats }
+import ./capacity { Outlook, planned_seats, seats_to_promise }
 import ./clock { closing, slot_end, slot_minutes }
 import ./pass { Pass }
 import ./station { Merge }
@@ -26,13 +26,7 @@ pub fn round_up(estimate: Size, padding: Size) -> Int {
 
 // Plays the coming trains forward, to find how long a party with `ahead` guests in front of it
 // would wait. While return times are being handed out, it expects the free ones to be taken.
-pub fn forecast(
-  ahead: Int,
-  passes: [Pass],
-  outlook: Outlook,
-  merge: Merge,
-  is_issuing: Bool = false,
-) -> Size {
+pub fn forecast(ahead: Int, passes: [Pass], outlook: Outlook, merge: Merge) -> Size {
   bookings = capacity.plan(passes, outlook)
 
   // A pass whose slot will be over before the ride reopens is about to become an all-day one.
@@ -48,7 +42,12 @@ pub fn forecast(
   loop {
     if bookings.get(time / slot_minutes) is some(slot) {
       start = time - time % slot_minutes
-      still_to_book = if is_issuing { min(slot.free, bookable_before(start, outlook)) } else { 0 }
+      still_to_book = if outlook.is_issuing {
+        min(slot.free, bookable_before(start, outlook))
+      } else {
+        0
+      }
+
       returning += portion(
         slot.booked + still_to_book,
         max(start, outlook.running_from),
@@ -69,7 +68,7 @@ pub fn forecast(
 
 // Return times go about as fast as the trains can carry them, and a slot is sold until it begins.
 fn bookable_before(start: Int, outlook: Outlook) -> Int {
-  max(0, start - outlook.now) * (planned_seats - outlook.share)
+  max(0, start - outlook.now) * seats_to_promise(outlook.share)
 }
 
 // How many of `guests` come in the minute `time`, if they come evenly between two times.
@@ -81,7 +80,7 @@ fn portion(guests: Int, from: Int, until: Int, time: Int) -> Int {
 // About the most that the return line can take of one train. Taking turns, it has both its front
 // party and the first turn.
 fn return_seats(merge: Merge, share: Int, has_waited_longer: Bool) -> Int {
-  unreserved = planned_seats - share
+  unreserved = seats_to_promise(share)
   match merge {
     :returns_first => unreserved
     :take_turns => typical_party + unreserved / 2

@@ -4,7 +4,8 @@ import ./party { Party }
 import ./report { Tally, Wait }
 import ./settings { Settings }
 
-const running = Outlook { now: 0, running_from: 0, share: 8, in_return_line: 0 }
+// Return times are paused, so that only the promises that a test gives come due.
+const running = Outlook { now: 0, running_from: 0, share: 8, is_issuing: false, in_return_line: 0 }
 
 fn fives(count: Size, slot: clock.Slot, is_all_day: Bool = false) -> List<Pass> {
   List.filled_by(count, id => Pass { party: Party { id, size: 5 }, slot, is_all_day })
@@ -50,13 +51,14 @@ test "the merge decides how much a long return line matters" {
 test "return times that are still on offer lengthen the wait too" {
   // The first 15 trains take 285 guests. The next slot will sell out, so the other 90 get 9 a
   // train.
-  expect forecast(375, [], running, :returns_first, is_issuing: true) == 25
-  expect forecast(375, fives(20, 1), running, :returns_first, is_issuing: true) == 25
-  expect forecast(375, [], running, :returns_first, is_issuing: false) == 19
+  issuing = Outlook { ..running, is_issuing: true }
+  expect forecast(375, [], issuing, :returns_first) == 25
+  expect forecast(375, fives(20, 1), issuing, :returns_first) == 25
+  expect forecast(375, [], running, :returns_first) == 19
 
   // A slot that begins in 3 minutes sells only 30 seats. So 3 trains take 57, and the rest 17 each.
-  soon = Outlook { ..running, now: 12, running_from: 12 }
-  expect forecast(57 + 170, [], soon, :returns_first, is_issuing: true) == 13
+  soon = Outlook { ..issuing, now: 12, running_from: 12 }
+  expect forecast(57 + 170, [], soon, :returns_first) == 13
 }
 
 // Plays a whole day, and returns the walk-up guests' waits. No sign can foresee a breakdown, so

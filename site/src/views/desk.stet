@@ -1,6 +1,6 @@
 // The manager's settings for the merge and for the sign.
 import ../console
-import ../rules/capacity { overbooked, planned_seats }
+import ../rules/capacity { overbooked, planned_seats, seats_to_promise }
 import ../rules/settings { Settings }
 import ../rules/sign { Method }
 import ../rules/station { Merge }
@@ -35,7 +35,7 @@ pub view MergePanel() {
         on.input={console.choose(Settings { ..console.settings, share: value })}
       />
       <small class="hint">
-        "That leaves {planned_seats - settings.share} a train to promise, and {train_seats - planned_seats} for gaps."
+        "That leaves {seats_to_promise(settings.share)} a train to promise, and {train_seats - planned_seats} for gaps."
       </small>
     </label>
     <Overbooking/>

@@ -10,20 +10,14 @@ pub fn Day.posted_wait(self, settings: Settings) -> Int? {
     result == sign.round_up(@last_walk_up_wait, settings.padding)
   } else {
     (ahead, outlook) = (headcount(@lines.walk_up), @outlook(settings))
-    wait =
-      sign.forecast(ahead, @book.passes, outlook, settings.merge, is_issuing: settings.is_issuing)
+    wait = sign.forecast(ahead, @book.passes, outlook, settings.merge)
     result == sign.round_up(wait, settings.padding)
   }
 
   if not @is_open() or @is_shut() { return none }
   estimate = match settings.method {
-    :forecast => sign.forecast(
-      headcount(@lines.walk_up),
-      @book.passes,
-      @outlook(settings),
-      settings.merge,
-      is_issuing: settings.is_issuing,
-    )
+    :forecast =>
+      sign.forecast(headcount(@lines.walk_up), @book.passes, @outlook(settings), settings.merge)
     :last_rider => @last_walk_up_wait
   }
 

@@ -56,7 +56,7 @@ pub fn Day.restart(edit self) {
 // What clearing the lines would do just now, or none if they can't be cleared.
 pub fn Day.clearing(self, settings: Settings) -> Clearing? {
   if not (@is_stopped() and @is_open()) { return none }
-  clear(@book, @lines, @outlook(settings), settings)
+  clear(@book, @lines, @outlook(settings))
 }
 
 pub fn Day.clear_lines(edit self, settings: Settings) {

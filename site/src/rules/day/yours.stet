@@ -44,7 +44,7 @@ pub fn Day.obstacle(self, pass: Pass, settings: Settings) -> Obstacle? {
   claim (result == :all_day) == pass.is_all_day
   claim (result == :past_closing) == (not pass.is_all_day and slot_end(pass.slot) + 30 > closing)
 
-  @book.obstacle(pass, @outlook(settings), settings.is_issuing)
+  @book.obstacle(pass, @outlook(settings))
 }
 
 // Moves a party's return time back by half an hour, if it has one and nothing stands in the way.
@@ -84,9 +84,7 @@ pub fn Day.postpone(edit self, party: Party, settings: Settings) {
   pass = @book.passes.first_where(held => held.party == party) else return
   proof takes_out_one(@book.passes, pass)
   outlook = @outlook(settings)
-  if @book.postpone(pass, outlook, settings.is_issuing) and not @moved_from.has(party) {
-    @moved_from[party] = pass.slot
-  }
+  if @book.postpone(pass, outlook) and not @moved_from.has(party) { @moved_from[party] = pass.slot }
 }
 
 // The visitor's parties count down from -1, which leaves the crowd its own numbers.
