@@ -7,7 +7,7 @@ import ./rules/party { PartySize }
 import ./rules/report
 import ./rules/settings { Settings }
 import ./rules/shift { Diary, Move, Shift }
-import ./rules/whereabouts
+import ./rules/ticket { ticket_for }
 
 pub table Speed | label: Str | minutes_a_second: F64 {
   slow          | "1×"       | 1.0
@@ -38,14 +38,7 @@ pub live posted_wait = @day.posted_wait(@settings)
 pub live waits = report.waits_of(@day.departures)
 pub live tallies = report.tally_lines(@waits)
 pub live standing = report.tally_standing(@waits, @day.sent_out)
-pub live yours = if @shift.your_party is some(party) { whereabouts.find(@day, party) } else { none }
-pub live yours_sent_out = @day.sent_out.last_where(sent => sent.visit.party == @shift.your_party)
-
-pub live yours_moved_from = if @shift.your_party is some(party) {
-  @day.moved_from.get(party)
-} else {
-  none
-}
+pub live ticket = if @shift.your_party is some(party) { ticket_for(@day, party) } else { none }
 
 fn morning() -> Diary {
   Diary { crowd: :busy, moves: List.filled(takeover_time, Move.let_a_minute_pass) }

@@ -62,6 +62,8 @@ pub fn Book.issue_all_day(edit self, line: [Visit], now: Size) {
 
   claim every slot: Slot { booked_in(@passes, slot) == booked_in(old @passes, slot) }
 
+  // An all-day pass is good from the start of its slot, so the present one makes it good at once.
+  // The party never held that slot, so the pass takes none of its seats and no ticket names it.
   slot = now / slot_minutes
   @passes.append(line.map(visit => Pass {
     party: visit.party,

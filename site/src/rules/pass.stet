@@ -2,8 +2,9 @@
 import ./clock { Slot, closing, slot_end, slot_start }
 import ./party { Party }
 
-// A pass becomes an all-day one if the ride is stopped during its slot. `is_sent_out` marks one
-// that was given in exchange for a place in line.
+// A pass becomes an all-day one if the ride is stopped during its slot, and a clearing gives the
+// return line passes that are all-day from the start. `is_sent_out` marks any pass that was given
+// in exchange for a place in line.
 pub data Pass { party: Party, slot: Slot, is_all_day: Bool = false, is_sent_out: Bool = false }
 
 pub fn Pass.expires_at(self) -> Int {

@@ -4,12 +4,12 @@ import ../rules/book { Obstacle }
 import ../rules/clock { closing, slot_text, time_text }
 import ../rules/party { PartySize, Visit, largest_party }
 import ../rules/pass { Pass }
+import ../rules/ticket { Ticket }
 import ../rules/train { Seating }
-import ../rules/whereabouts { Whereabouts }
 
 pub view Kiosk() {
   var size: PartySize = 4
-  live can_send = console.day.is_open() and console.yours is none | some(:rode(_, _))
+  live can_send = console.day.is_open() and console.ticket?.whereabouts is none | some(:rode(_, _))
   live offer = console.day.next_slot(@size, console.settings)
 
   <section class="panel">
@@ -36,48 +36,44 @@ pub view Kiosk() {
         if @offer is some(slot) { "Take {slot_text(slot)}" } else { "No return times" }
       </button>
     </div>
-    if console.yours is some(yours) {
-      <Ticket yours={yours}/>
+    if console.ticket is some(ticket) {
+      <PrintedTicket ticket={ticket}/>
     } else {
       <p class="hint">"Try taking a return time, and then breaking the ride just before it."</p>
     }
   </section>
 }
 
-view Ticket(yours: Whereabouts) {
+view PrintedTicket(ticket: Ticket) {
   <div class="ticket">
-    match yours {
+    <p class="admit">"The Kestrel · Admit {ticket.party.size}"</p>
+    match ticket.whereabouts {
       :holding(pass) if pass.is_all_day and pass.is_sent_out => <Print
-        size={pass.party.size}
         headline="Valid all day"
         detail="Come back any time before {time_text(closing)}."
       />
       :holding(pass) if pass.is_all_day => <Print
-        size={pass.party.size}
         headline="Valid all day"
         detail="The ride was stopped in your {slot_text(pass.slot)} slot. Come back any time before {time_text(closing)}."
       />
       :holding(pass) => <Print
-        size={pass.party.size}
         headline={slot_text(pass.slot)}
         detail="Enjoy the park, and come back then."
       />
       :in_line(visit, ahead) => <Print
-        size={visit.party.size}
         headline="{ahead} ahead of you"
         detail="In line since {time_text(visit.joined_at)}. {how_text(visit)}"
       />
       :rode(seating, time) => <Print
-        size={seating.visit.party.size}
         headline="Rode at {time_text(time)}"
         detail={ride_text(seating, time)}
       />
     }
     // The button comes first, so that it stays under the pointer as the next line appears.
-    if yours is :holding(pass) { <Postpone pass={pass}/> }
-    if console.yours_moved_from is some(slot) { <p>"Moved from {slot_text(slot)}"</p> }
-    if console.yours_sent_out is some(sent) {
-      <p>"You were sent out at {time_text(sent.time)}, when the lines were cleared."</p>
+    if ticket.whereabouts is :holding(pass) { <Postpone pass={pass}/> }
+    if ticket.moved_from is some(slot) { <p>"Moved from {slot_text(slot)}"</p> }
+    if ticket.sent_out_at is some(time) {
+      <p>"You were sent out at {time_text(time)}, when the lines were cleared."</p>
     }
   </div>
 }
@@ -108,8 +104,7 @@ table obstacle_text(obstacle: Obstacle) -> Str {
   :no_room      => "The later slot has no room for your party."
 }
 
-view Print(size: PartySize, headline: Str, detail: Str) {
-  <p class="admit">"The Kestrel · Admit {size}"</p>
+view Print(headline: Str, detail: Str) {
   <p class="headline">{headline}</p>
   <p>{detail}</p>
 }
