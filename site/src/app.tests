@@ -17,9 +17,13 @@ test "in any window, every dialog opens at its top, and a stray Enter starts no 
   tab = open_paused()
   (width, height) = each((320, 400), (390, 660), (740, 360), (1280, 800))
   tab.resize(width, height)
-  for opener in ["How it works", "New day", "Run to close"] {
+  for (opener, heading) in [
+    ("How it works", "You run the Kestrel"),
+    ("New day", "Start a new day"),
+    ("Run to close", "Summer Saturday: the lines were clear at 20:17"),
+  ] {
     tab.click(opener)
-    expect is_in_view(tab, css("dialog h2"))
+    expect is_in_view(tab, css("dialog h2", text: heading))
     time = clock_of(tab)
     tab.press("enter")
     expect clock_of(tab) == time

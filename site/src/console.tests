@@ -1,5 +1,5 @@
 import test_tabs { BrowserTab, css, open_blank_tab, open_tab, wait }
-import ./helpers { clock_of, open_paused, skip }
+import ./helpers { clock_of, open_paused, skip, ticket }
 
 with test_tabs
 
@@ -12,7 +12,7 @@ test "a reload keeps the day, the settings and your ticket" {
   tab.reload()
   expect clock_of(tab) == "12:30" and tab.is_visible("Reopens at 12:50")
   expect tab.value("Walk-up minimum") == "11"
-  expect tab.texts(css(".ticket .headline")) == ["317 ahead of you"]
+  expect ticket(tab)[1] == "317 ahead of you"
 }
 
 fn click_and_reload(tab: BrowserTab, label: Str) {
@@ -121,7 +121,7 @@ test "a saved day with every kind of move and setting still opens" {
   expect tab.texts(css(".desk [aria-pressed=true]"))[..2] == ["Take turns", "Last rider's wait"]
   expect tab.is_checked("Hand out return times")
     and not tab.is_checked("Open the single-rider line")
-  expect tab.is_visible("10:45–11:00") and tab.is_visible("Moved from 10:15–10:30")
+  expect ticket(tab)[1] == "10:45–11:00" and ticket(tab)[3] == "Moved from 10:15–10:30"
   figures = tab.texts(css(".totals .figure"))
   expect figures[0] == "20" and figures[5] == "34"
 }

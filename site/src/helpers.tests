@@ -1,7 +1,9 @@
-// Steps and answers that the page tests share.
+// Steps and answers that several test files share.
 import test_tabs { BrowserTab, css, open_tab }
+import ./rules/clock { Slot }
 import ./rules/day { Day }
-import ./rules/party { Entry }
+import ./rules/party { Entry, Party }
+import ./rules/pass { Pass }
 import ./rules/settings { Settings }
 
 // Opens the page, and holds its clock at noon.
@@ -16,6 +18,19 @@ pub fn skip(tab: BrowserTab, minutes: Int) {
 }
 
 pub fn clock_of(tab: BrowserTab) -> Text { tab.texts(css(".clock")).join("") }
+
+// The lines of your party's ticket. The second is its headline.
+pub fn ticket(tab: BrowserTab) -> List<Text> {
+  lines = tab.texts(css(".ticket p"))
+  expect tab.texts(css(".ticket .headline")) == [lines[1]]
+  lines
+}
+
+// Plays out the day, and puts its closing report away.
+pub fn finish_day(tab: BrowserTab) {
+  tab.click("Run to close")
+  tab.click("Look back over the day")
+}
 
 // Whether something in the open dialog can be seen without scrolling.
 pub fn is_in_view(tab: BrowserTab, target: Str) -> Bool {
@@ -34,6 +49,11 @@ pub fn noon() -> Day { later(Day(:busy), 120) }
 pub fn later(take day: Day, minutes: Int, settings: Settings = Settings {}) -> Day {
   for _ in 0..minutes { day.advance(settings) }
   day
+}
+
+// Passes for that many parties of five.
+pub fn fives(count: Size, slot: Slot, is_all_day: Bool = false) -> List<Pass> {
+  List.filled_by(count, id => Pass { party: Party { id, size: 5 }, slot, is_all_day })
 }
 
 pub data Guest { entry: Entry, joined_at: Int, told: Int, waited: Int }

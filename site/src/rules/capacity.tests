@@ -1,4 +1,4 @@
-import ./party { Party }
+import ../helpers { fives }
 
 // With this share, each slot has 15 trains with 10 seats to promise.
 const at_opening = Outlook {
@@ -7,10 +7,6 @@ const at_opening = Outlook {
   share: 8,
   is_issuing: true,
   in_return_line: 0,
-}
-
-fn fives(count: Size, slot: Slot, is_all_day: Bool = false) -> List<Pass> {
-  List.filled_by(count, id => Pass { party: Party { id, size: 5 }, slot, is_all_day })
 }
 
 fn first_free(passes: [Pass], outlook: Outlook) -> List<Int> {

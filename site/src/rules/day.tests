@@ -1,32 +1,23 @@
+import ../helpers { later, noon }
 import ./pass { all_day_seats }
 import ./station { Merge }
 
 const usual = Settings {}
 
-fn run(edit day: Day, minutes: Int, settings: Settings = usual) {
-  for _ in 0..minutes { day.advance(settings) }
-}
-
-fn busy_day_at(time: Int) -> Day {
-  var day = Day(:busy)
-  run(edit day, time)
-  day
-}
-
 test "no train leaves during a repair, and the ride then restarts by itself" {
-  var day = busy_day_at(3)
+  var day = later(Day(:busy), 3)
   day.stop(:sensor)
   day.stop(:lift)
-  run(edit day, 12)
+  day = later(day, 12)
   expect day.departures.map(departure => departure.time) == [0, 1, 2, 13, 14]
 }
 
 test "a repair can run over, or end early" {
-  var day = busy_day_at(3)
+  var day = later(Day(:busy), 3)
   day.stop(:sensor)
   day.extend_stop(15)
   expect day.reopens_at() == 28
-  run(edit day, 4)
+  day = later(day, 4)
   day.restart()
   day.restart()
   day.extend_stop(15)
@@ -34,26 +25,26 @@ test "a repair can run over, or end early" {
 }
 
 test "a stop that's called off at once leaves no trace" {
-  var day = busy_day_at(20)
+  var day = later(Day(:busy), 20)
   day.stop(:lift)
   day.restart()
-  expect day == busy_day_at(20)
+  expect day == later(Day(:busy), 20)
 }
 
 test "a breakdown pushes back the next return time, and its backlog is worked off" {
-  var day = busy_day_at(90)
+  var day = later(Day(:busy), 90)
   before = day.next_slot(2, usual) else panic("not sold out")
   day.stop(:lift)
   expect (day.next_slot(2, usual) else 0) >= before + 3
-  run(edit day, 50)
+  day = later(day, 50)
   expect all_day_seats(day.book.passes) > 500
-  run(edit day, 240)
+  day = later(day, 240)
   expect all_day_seats(day.book.passes) == 0
   expect day.lines.returning.all(visit => visit.entry == :return_time)
 }
 
 test "a pass that has run out holds back no slot" {
-  day = busy_day_at(each(30, 45, 60))
+  day = later(Day(:busy), each(30, 45, 60))
   promises = day.book.passes.filter(pass => day.now < slot_end(pass.slot))
   earliest = capacity.plan(promises, day.outlook(usual)).find_where(slot => slot.free >= 4)
   expect earliest is some(slot) and day.next_slot(4, usual) == slot
@@ -65,7 +56,7 @@ fn told(day: Day, settings: Settings) -> Int {
 
 test "a sign that repeats the last rider's wait doesn't see a breakdown" {
   settings = Settings { method: :last_rider }
-  var day = busy_day_at(60)
+  var day = later(Day(:busy), 60)
   (lagging, looking_ahead) = (told(day, settings), told(day, usual))
   day.stop(:lift)
   expect lagging > 5 and day.posted_wait(settings) == lagging
@@ -74,7 +65,7 @@ test "a sign that repeats the last rider's wait doesn't see a breakdown" {
 
 test "a sign that has frightened everyone off comes down once the line is empty" {
   settings = Settings { method: :last_rider }
-  var day = busy_day_at(60)
+  var day = later(Day(:busy), 60)
   day.stop(:lift)
   day.extend_stop(60)
   while not day.lines.walk_up.is_empty() { day.advance(settings) }
@@ -85,8 +76,8 @@ test "a sign that has frightened everyone off comes down once the line is empty"
 
 test "each guest who came has a pass, is in a line, has ridden or walked away" {
   // No pass can lapse before 10:30, and it takes a padded sign to put anyone off so early.
-  var day = Day(:packed), came = 0
-  run(edit day, 29, settings: Settings { padding: 20 })
+  day = later(Day(:packed), 29, settings: Settings { padding: 20 })
+  var came = 0
   for now in 0..29 { came += day.crowd.arrivals(now).sum(arrival => arrival.size) }
   holding = day.book.passes.sum(pass => pass.party.size)
   in_line = headcount(day.lines.walk_up + day.lines.returning + day.lines.singles)
@@ -95,10 +86,10 @@ test "each guest who came has a pass, is in a line, has ridden or walked away" {
 }
 
 test "a party of your own doesn't change who comes back for their slot, or when" {
-  var (alone, joined) = (Day(:quiet), Day(:quiet))
+  var joined = Day(:quiet)
   _ = joined.send_to_line(1, usual)
-  run(edit alone, 30)
-  run(edit joined, 30)
+  alone = later(Day(:quiet), 30)
+  joined = later(joined, 30)
   expect returns_of(alone).size > 20 and returns_of(joined) == returns_of(alone)
 }
 
@@ -112,8 +103,7 @@ fn returns_of(day: Day) -> List<(Int, Int)> {
 }
 
 test "closed lines take nobody new" {
-  var day = Day(:busy)
-  run(edit day, 40, settings: Settings { has_single_line: false, is_issuing: false })
+  day = later(Day(:busy), 40, settings: Settings { has_single_line: false, is_issuing: false })
   expect day.book.passes.is_empty() and day.lines.singles.is_empty()
   expect day.departures.all(
     departure => departure.train.visits().all(visit => visit.entry == :walk_up)
@@ -122,12 +112,12 @@ test "closed lines take nobody new" {
 
 // The walk-up seats on an average train, just after a repair, while both main lines are long.
 fn walk_up_seats(settings: Settings) -> Int {
-  var day = busy_day_at(120)
+  var day = noon()
   day.stop(:lift)
-  run(edit day, 50)
-  run(edit day, 10, settings: Settings { share: 14 })
+  day = later(day, 50)
+  day = later(day, 10, settings: Settings { share: 14 })
   earlier = day.departures.size
-  run(edit day, 10, settings: settings)
+  day = later(day, 10, settings: settings)
   expect day.lines.walk_up.size > 4 and day.lines.returning.size > 4
   riders = day.departures[earlier..].flat_map(departure => departure.train.visits())
   headcount(riders.filter(visit => visit.entry == :walk_up)) / 10
@@ -142,7 +132,7 @@ test "the trains follow the minimum and the merge from the next minute on" {
 }
 
 test "the sign follows the minimum and the merge at once" {
-  day = busy_day_at(120)
+  day = noon()
   signs = Merge.all.map(merge => told(day, Settings { merge }))
   expect signs[0] > signs[2] and signs[0] > told(day, Settings { share: 14 })
 }
@@ -155,7 +145,7 @@ test "a slot sells out at the seats that the minimum leaves" {
 }
 
 test "the last rider's wait is that of the last walk-up party to board" {
-  var day = busy_day_at(50)
+  var day = later(Day(:busy), 50)
   for now in 50..70 {
     day.advance(usual)
     riders = day.departures[now].train.visits()
@@ -165,14 +155,14 @@ test "the last rider's wait is that of the last walk-up party to board" {
 }
 
 fn cleared_at_noon() -> Day {
-  var day = busy_day_at(120)
+  var day = noon()
   day.stop(:lift)
   day.clear_lines(usual)
   day
 }
 
 test "the lines can't be cleared while the ride runs, or once they've closed" {
-  var day = busy_day_at(each(120, closing))
+  var day = later(Day(:busy), each(120, closing))
   if not day.is_open() { day.stop(:lift) }
   before = copy day
   day.clear_lines(usual)
@@ -183,20 +173,20 @@ test "the entrances stay shut until the stop ends, however long it lasts" {
   var day = cleared_at_noon()
   minutes = each(20, 50, 65)
   if minutes == 65 { day.extend_stop(15) }
-  run(edit day, minutes - 1)
+  day = later(day, minutes - 1)
   expect day.send_to_line(2, usual) is none
-  run(edit day, 1)
+  day = later(day, 1)
   expect day.lines.walk_up.is_empty() and day.lines.singles.is_empty()
   expect day.signs[120..] == List.filled(minutes, none)
   if minutes == 20 { day.restart() }
   day.stop(:sensor)
-  run(edit day, 1)
+  day = later(day, 1)
   expect day.signs.last() is some(some(_)) and not day.lines.walk_up.is_empty()
 }
 
 test "at a shut entrance even a party of one takes a near return time, or walks away" {
   var day = cleared_at_noon(), model = cleared_at_noon(), walked_away = 0
-  run(edit day, 1)
+  day = later(day, 1)
   for arrival in Crowd.busy.arrivals(120) {
     if model.next_slot(arrival.size, usual) is some(slot)
         and slot * 15 - 120 <= arrival.slot_patience {
@@ -209,7 +199,7 @@ test "at a shut entrance even a party of one takes a near return time, or walks 
   expect day.turned_away == model.turned_away + walked_away
   expect day.book.passes.map(pass => (pass.party.size, pass.slot))
     == model.book.passes.map(pass => (pass.party.size, pass.slot))
-  run(edit day, 14)
+  day = later(day, 14)
   expect day.book.passes.any(
     pass => pass.party.size == 1 and not pass.is_sent_out and pass.slot > 16
   )
@@ -219,21 +209,21 @@ test "a restart in the same minute takes no pass back, and its holders drift bac
   var day = cleared_at_noon()
   day.restart()
   expect day.book == cleared_at_noon().book and day.lines.is_empty() and not day.is_shut()
-  run(edit day, 40)
+  day = later(day, 40)
   expect 0 < all_day_seats(day.book.passes) < 44
-  run(edit day, 40)
+  day = later(day, 40)
   expect all_day_seats(day.book.passes) == 0
 }
 
 test "a pass can be put off once its slot has begun, until a stopped minute makes it all-day" {
   var day = Day(:quiet)
   party = day.send_for_slot(2, usual) else panic("there's a slot")
-  run(edit day, 16)
+  day = later(day, 16)
   day.stop(:sensor)
   is_too_late = each(false, true)
-  if is_too_late { run(edit day, 1) }
+  if is_too_late { day = later(day, 1) }
   day.postpone(party, usual)
-  run(edit day, 10)
+  day = later(day, 10)
   expect day.book.passes.filter(pass => pass.party == party)
     == [Pass { party, slot: if is_too_late { 1 } else { 3 }, is_all_day: is_too_late }]
   expect day.moved_from.has(party) != is_too_late
@@ -468,8 +458,7 @@ test "a day with every kind of move costs nobody their ride" {
 }
 
 test "all who are sent out at noon ride, as return riders who wait from when they rejoined" {
-  var day = cleared_at_noon()
-  run(edit day, closing)
+  day = later(cleared_at_noon(), closing)
   sent_out = Set.of(day.sent_out.map(sent => sent.visit.party))
   rides = day.departures
     .flat_map(departure => departure.train.visits())

@@ -1,15 +1,11 @@
+import ../helpers { fives }
 import ./crowd { Crowd }
 import ./day { Day, Fault }
-import ./party { Party }
 import ./report { Tally, Wait }
 import ./settings { Settings }
 
 // Return times are paused, so that only the promises that a test gives come due.
 const running = Outlook { now: 0, running_from: 0, share: 8, is_issuing: false, in_return_line: 0 }
-
-fn fives(count: Size, slot: clock.Slot, is_all_day: Bool = false) -> List<Pass> {
-  List.filled_by(count, id => Pass { party: Party { id, size: 5 }, slot, is_all_day })
-}
 
 expect round_up(0, 0) == 5 and round_up(20, 0) == 20 and round_up(21, 5) == 30
 
@@ -88,7 +84,6 @@ fn worst_overrun(waits: [Wait]) -> Int {
 }
 
 test "a low minimum or taking turns doesn't make the sign too hopeful" {
-  // Under these, 79% and 70% once waited longer than they were told.
   settings = each(Settings { share: 4 }, Settings { share: 8, merge: :take_turns })
   expect tally_of(walk_up_waits(:busy, settings)).longer <= 5
 }

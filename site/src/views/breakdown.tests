@@ -1,6 +1,6 @@
 import json
 import test_tabs { BrowserTab, css }
-import ../helpers { clear_for_the_lift, clock_of, noon, open_paused, skip }
+import ../helpers { clear_for_the_lift, clock_of, finish_day, noon, open_paused, skip, ticket }
 import ../rules/day { Day }
 import ../rules/shift { Diary, Shift }
 
@@ -58,8 +58,7 @@ test "a day that ends during a repair is closed, and isn't about to reopen" {
   tab.click("Lift motor, 50 min")
   for _ in 0..44 { tab.click("Needs 15 min more") }
   expect tab.texts(css(".notice")) == ["Lift motor · 710 min to go"]
-  tab.click("Run to close")
-  tab.click("Look back over the day")
+  finish_day(tab)
   expect tab.texts(css(".status")) == ["Closed"] and tab.count(css(".notice")) == 0
   expect tab.is_disabled("Needs 15 min more") and tab.is_disabled("Restart now")
 }
@@ -176,8 +175,6 @@ test "a guest who's sent out while using an all-day pass isn't added to the back
   expect tab.attribute(css(".backlog progress"), "max") == "{before + on_time}"
 }
 
-fn headline(tab: BrowserTab) -> Text { tab.texts(css(".ticket .headline")).join("") }
-
 test "when return times run short, a party near the front keeps its place" {
   tab = open_paused()
   skip(tab, 360)
@@ -186,25 +183,23 @@ test "when return times run short, a party near the front keeps its place" {
   tab.click("Sensor trip, 10 min")
   expect forewarning(tab) == "206 would get a pass, and 70 would stay."
   tab.click("Clear the lines")
-  expect headline(tab) == "15 ahead of you"
-  tab.click("Run to close")
-  tab.click("Look back over the day")
-  expect headline(tab) == "Rode at 18:40"
+  expect ticket(tab)[1] == "15 ahead of you"
+  finish_day(tab)
+  expect ticket(tab)[1] == "Rode at 18:40"
 }
 
 test "when return times run short, the last party in is sent out" {
   tab = open_paused()
   skip(tab, 390)
   tab.click("Stand in line")
-  expect headline(tab) == "233 ahead of you"
+  expect ticket(tab)[1] == "233 ahead of you"
   tab.click("Sensor trip, 10 min")
   expect forewarning(tab) == "205 would get a pass, and 71 would stay."
   tab.click("Clear the lines")
-  expect headline(tab) == "19:45–20:00"
+  expect ticket(tab)[1] == "19:45–20:00"
   expect forewarning(tab) == "None would get a pass, and 71 would stay."
-  tab.click("Run to close")
-  tab.click("Look back over the day")
-  expect headline(tab) == "Rode at 19:57"
+  finish_day(tab)
+  expect ticket(tab)[1] == "Rode at 19:57"
 }
 
 test "if there's no return time for the last party, only the return line is sent out" {
@@ -232,7 +227,7 @@ test "with room for everyone, the last party in gets the last of the return time
   tab.click("Lift motor, 50 min")
   expect forewarning(tab) == "390 would get a pass, and none would stay."
   tab.click("Clear the lines")
-  expect headcounts(tab) == nobody and headline(tab) == "14:30–14:45"
+  expect headcounts(tab) == nobody and ticket(tab)[1] == "14:30–14:45"
 }
 
 // Shuts the closing report, and reads the minutes stopped and the riders from Past days.

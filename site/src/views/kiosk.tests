@@ -1,9 +1,7 @@
 import test_tabs { BrowserTab, css, wait }
-import ../helpers { clear_for_the_lift, open_paused, skip }
+import ../helpers { clear_for_the_lift, finish_day, open_paused, skip, ticket }
 
 with test_tabs
-
-fn ticket(tab: BrowserTab) -> List<Text> { tab.texts(css(".ticket p")) }
 
 test "a party in the walk-up line is ringed, and is told how its wait compared with the sign" {
   tab = open_paused()
@@ -113,7 +111,7 @@ test "a party that's sent out again, from the return line, is told the later tim
   ]
 }
 
-const later = "Half an hour later"
+const put_off = "Half an hour later"
 const enjoy = "Enjoy the park, and come back then."
 const moved = "Moved from 13:00–13:15"
 
@@ -121,39 +119,34 @@ fn postponed_from_one(size: Int, presses: Int) -> BrowserTab {
   tab = open_paused()
   tab.click("Party of {size}")
   tab.click("Take 13:00–13:15")
-  for _ in 0..presses { tab.click(later) }
+  for _ in 0..presses { tab.click(put_off) }
   tab
 }
 
 fn expect_refused(tab: BrowserTab, headline: Str, reason: Str) {
-  expect ticket(tab)[1] == headline and tab.is_disabled(later)
+  expect ticket(tab)[1] == headline and tab.is_disabled(put_off)
   expect tab.texts(css("#obstacle")) == [reason]
-}
-
-fn run_to_close(tab: BrowserTab) {
-  tab.click("Run to close")
-  tab.click("Look back over the day")
 }
 
 test "a party that puts off its time comes back in the new slot, and the next has a clean ticket" {
   tab = postponed_from_one(4, 0)
   expect ticket(tab)[1..] == ["13:00–13:15", enjoy] and tab.texts(css("#obstacle")) == [""]
-  tab.click(later)
+  tab.click(put_off)
   expect ticket(tab)[1..] == ["13:30–13:45", enjoy, moved]
-  run_to_close(tab)
+  finish_day(tab)
   expect ticket(tab)[1] == "Rode at 13:39" and ticket(tab)[2].starts_with("You waited 2 min")
-  expect ticket(tab)[3..] == [moved] and not tab.is_visible(later)
+  expect ticket(tab)[3..] == [moved] and not tab.is_visible(put_off)
   tab.click("New day")
   tab.click("Summer Saturday")
   tab.click("Pause")
   tab.click("Party of 2")
   tab.click("Take 10:15–10:30")
-  expect ticket(tab)[1..] == ["10:15–10:30", enjoy] and tab.is_enabled(later)
+  expect ticket(tab)[1..] == ["10:15–10:30", enjoy] and tab.is_enabled(put_off)
 }
 
 test "without a press, the same party rides at 13:12" {
   tab = postponed_from_one(4, 0)
-  run_to_close(tab)
+  finish_day(tab)
   expect ticket(tab)[1] == "Rode at 13:12" and ticket(tab).size == 3
 }
 
@@ -169,7 +162,7 @@ test "a time that's put off twice names the first one, and comes back after a re
   tab = postponed_from_one(6, 2)
   tab.reload()
   expect ticket(tab) == ["The Kestrel · Admit 6", "14:00–14:15", enjoy, moved]
-  run_to_close(tab)
+  finish_day(tab)
   expect ticket(tab)[..2] == ["The Kestrel · Admit 6", "Rode at 14:09"]
   expect ticket(tab)[2].contains("sat in rows 1 and 2.")
 }
@@ -177,7 +170,7 @@ test "a time that's put off twice names the first one, and comes back after a re
 test "a time can't be put off past closing" {
   tab = postponed_from_one(4, 13)
   expect_refused(tab, "19:30–19:45", "A later time would be past closing.")
-  run_to_close(tab)
+  finish_day(tab)
   expect ticket(tab)[1] == "Rode at 19:38"
 }
 
@@ -192,7 +185,7 @@ test "only a stop in the new slot makes a moved pass valid all day, and then it 
   skip(tab, 15)
   expect_refused(tab, "Valid all day", "An all-day pass has no time to move.")
   expect ticket(tab)[2].starts_with("The ride was stopped in your 13:30–13:45 slot.")
-  run_to_close(tab)
+  finish_day(tab)
   expect ticket(tab)[1] == "Rode at 15:08" and ticket(tab)[2].ends_with("You used an all-day pass.")
 }
 
@@ -200,10 +193,10 @@ test "a return time from a clearing can be put off" {
   tab = open_paused()
   tab.click("Party of 6")
   tab.click("Stand in line")
-  expect not tab.is_visible(later)
+  expect not tab.is_visible(put_off)
   clear_for_the_lift(tab)
-  expect tab.is_visible(later)
-  tab.click(later)
+  expect tab.is_visible(put_off)
+  tab.click(put_off)
   expect ticket(tab)[1..] == [
     "15:00–15:15",
     enjoy,
@@ -211,7 +204,7 @@ test "a return time from a clearing can be put off" {
     "You were sent out at 12:00, when the lines were cleared.",
   ]
   expect tab.texts(css(".totals .figure"))[5] == "390"
-  run_to_close(tab)
+  finish_day(tab)
   expect ticket(tab)[..2] == ["The Kestrel · Admit 6", "Rode at 15:12"]
 }
 
@@ -220,7 +213,7 @@ test "a time can't be put off while return times are paused" {
   tab.click("Hand out return times")
   expect_refused(tab, "13:00–13:15", "Return times are paused.")
   tab.click("Hand out return times")
-  expect tab.is_enabled(later)
+  expect tab.is_enabled(put_off)
 }
 
 test "a time can't be put off into a repair, or into seats that its backlog needs" {
@@ -230,7 +223,7 @@ test "a time can't be put off into a repair, or into seats that its backlog need
   for _ in 0..3 { tab.click("Needs 15 min more") }
   expect_refused(tab, "13:00–13:15", "The repair runs into the later slot.")
   tab.click("Restart now")
-  expect tab.is_enabled(later)
+  expect tab.is_enabled(put_off)
 }
 
 test "a time can't be put off into a slot that the crowd has filled" {
@@ -254,7 +247,7 @@ test "a ticket keeps its moved time and its sending out, through a reload and af
     tab.reload()
   }
 
-  run_to_close(tab)
+  finish_day(tab)
   expect ticket(tab)[1..] == [
     "Rode at 15:22",
     "You waited 50 min, and sat in row 1. You used an all-day pass.",

@@ -47,10 +47,3 @@ test "on a phone, the closing report opens at its heading and its first totals" 
   expect is_in_view(tab, css("dialog h2", text: "Summer Saturday: the lines were clear at 20:17"))
   expect is_in_view(tab, css("dialog dt", text: "Riders"))
 }
-
-test "in a small window, New day opens at its heading" {
-  tab = open_paused()
-  tab.resize(320, 400)
-  tab.click("New day")
-  expect is_in_view(tab, css("dialog h2", text: "Start a new day"))
-}

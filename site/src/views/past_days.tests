@@ -1,22 +1,17 @@
 import json
 import test_tabs { BrowserTab, css, open_blank_tab, role, wait }
 import ../helpers {
-  clear_for_the_lift, guests_of, later, mean, open_paused, play_a_breakdown, skip,
+  clear_for_the_lift, finish_day, guests_of, later, mean, open_paused, play_a_breakdown, skip,
 }
 import ../rules/settings { Settings }
 
 with test_tabs
 
-fn finish(tab: BrowserTab) {
-  tab.click("Run to close")
-  tab.click("Look back over the day")
-}
-
 test "a finished day is listed with its figures, even after a reload" {
   tab = open_paused()
   day = later(play_a_breakdown(tab), 600, settings: Settings { merge: :take_turns })
   tab.click("Take turns")
-  finish(tab)
+  finish_day(tab)
   tab.reload()
   tab.click("Look back over the day")
   tab.click("Past days")
@@ -46,7 +41,7 @@ test "a cleared day lists who was sent out, and a day that was saved before clea
   )
 
   clear_for_the_lift(tab)
-  finish(tab)
+  finish_day(tab)
   tab.click("Past days")
   cells = tab.texts(css("tbody td"))
   expect cells[8..10] == ["384 · stood 11 min", "3,312"]
@@ -79,8 +74,8 @@ test "a day that the clock plays out is listed once" {
 
 test "two tabs add to the same list, and the newest day is on top" {
   (first, second) = (open_paused(), open_paused())
-  finish(first)
-  finish(second)
+  finish_day(first)
+  finish_day(second)
   first.click("Past days")
   expect first.texts(css("tbody td:first-child")) == ["2", "1"]
 }
@@ -100,7 +95,7 @@ test "the thirteenth day pushes out the first" {
   })
 
   tab.store(:local, "past-days", json.encode(twelve))
-  finish(tab)
+  finish_day(tab)
   tab.click("Past days")
   expect tab.texts(css("tbody td:first-child")) == List.filled_by(12, index => "{13 - index}")
 }
@@ -108,7 +103,7 @@ test "the thirteenth day pushes out the first" {
 test "saved text that can't be read doesn't stop a day from being listed" {
   tab = open_paused()
   tab.store(:local, "past-days", "[oops")
-  finish(tab)
+  finish_day(tab)
   tab.click("Past days")
   expect tab.texts(css("tbody td:first-child")) == ["1"]
 }
@@ -120,7 +115,7 @@ test "pressing the Riders heading sorts the days by their riders, up and then do
     tab.click(crowd)
   }
 
-  finish(tab)
+  finish_day(tab)
   tab.click("Past days")
   riders = css("tbody td:nth-child(5)")
   expect tab.texts(riders) == ["10,114", "12,655", "12,305"]
