@@ -17,7 +17,3 @@ svg :global(path) { vector-effect: non-scaling-stroke }
 .grid { stroke: var(--edge) }
 .stop { fill: var(--alarm); opacity: 0.2 }
 .now { stroke: white; stroke-dasharray: 3 3; pointer-events: none }
-
-.band { fill: transparent; outline: none; vector-effect: non-scaling-stroke }
-.band:hover, .band:focus-visible { fill: #ffffff30 }
-.band:focus-visible { stroke: white; stroke-width: 2 }

@@ -59,7 +59,7 @@ test "whichever bar you stay on, its figures are in view and are those of the da
 
   // The first and last bars, and one that the stop changes in each chart.
   index = each(0, if chart == "seats" { 8 } else { 20 }, tab.count(css("#{chart} .band")) - 1)
-  bar = css("#{chart}-band-{index}")
+  bar = css("#{chart} .band:nth-of-type({index + 1})")
   if is_by_keyboard {
     tab.press_in(css("#{chart}-band-0"), "home")
     for _ in 0..index { tab.press("right") }
@@ -78,7 +78,7 @@ test "whichever bar you stay on, its figures are in view and are those of the da
 }
 
 test "the figures go at Escape, and when the pointer or the focus leaves" {
-  (tab, bar) = (open_paused(), css("#seats-band-30"))
+  (tab, bar) = (open_paused(), css("#seats-band-450"))
   figures: List<Text> = ["17:30–17:45: 120 kept for walk-ups, 150 free"]
   tab.hover(bar)
   wait(100ms)
@@ -86,7 +86,7 @@ test "the figures go at Escape, and when the pointer or the focus leaves" {
   expect tip_after(tab, "escape") == ""
 
   // A click gives the bar the focus, which doesn't keep them in view.
-  tab.click(css("#seats-band-29"))
+  tab.click(css("#seats-band-435"))
   tab.hover("Play")
   wait(100ms)
   expect tips(tab).is_empty()
@@ -96,7 +96,7 @@ test "the figures go at Escape, and when the pointer or the focus leaves" {
 test "the pointer can move onto the figures, and they then go back to the keyboard's bar" {
   tab = open_paused()
   tab.press_in(css("#sign-band-0"), "end")
-  for target in [css("#seats-band-30"), role(:tooltip)] {
+  for target in [css("#seats-band-450"), role(:tooltip)] {
     tab.hover(target)
     wait(100ms)
     expect tips(tab) == ["17:30–17:45: 120 kept for walk-ups, 150 free"]

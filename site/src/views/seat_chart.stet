@@ -5,7 +5,8 @@ import ../rules/clock { Slot, slot_count, slot_minutes, slot_start, slot_text }
 import ../rules/party { Entry }
 import ../rules/report
 import ../rules/train { train_seats }
-import ./chart { Band, DayChart }
+import ./chart { DayChart }
+import ./chart/band { Band }
 
 const slot_seats = slot_minutes * train_seats
 

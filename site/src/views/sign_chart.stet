@@ -2,7 +2,8 @@
 import ../console
 import ../rules/clock { closing, time_text }
 import ../rules/report { Tally }
-import ./chart { Band, DayChart }
+import ./chart { DayChart }
+import ./chart/band { Band }
 
 const bar_minutes = 5
 
