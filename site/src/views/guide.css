@@ -1,5 +1,4 @@
 .guide { width: min(660px, 100vw - 24px); max-width: none }
-h2 { outline: none }
 h3 { margin-block: 16px 4px }
 ul { margin-top: 0 }
 footer { display: flex; justify-content: end }

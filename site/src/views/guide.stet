@@ -1,8 +1,8 @@
 // The help dialog, and the keyboard shortcuts that it lists.
 import icons { Icon }
-import widgets/dialog { Dialog }
 import widgets/shortcuts { Command }
 import ../console
+import ./headed_dialog { HeadedDialog }
 
 type Shortcut = pause | skip | help
 
@@ -35,8 +35,12 @@ pub view GuideButton() {
 }
 
 view Guide() {
-  <Dialog class="guide" aria-label="Guide" on.close={console.show_dialog(none)}>
-    <h2 tabindex="-1" autofocus>"You run the Kestrel"</h2>
+  <HeadedDialog
+    heading="You run the Kestrel"
+    class="guide"
+    aria-label="Guide"
+    on.close={console.show_dialog(none)}
+  >
     <p>
       "A train of 20 seats leaves every minute. Guests either stand in the walk-up line, or take a free 15-minute slot and come back for it. You decide how the two lines merge, and what the sign says."
     </p>
@@ -67,5 +71,5 @@ view Guide() {
     <footer>
       <button class="primary" on.click={console.show_dialog(none)}>"Back to the ride"</button>
     </footer>
-  </Dialog>
+  </HeadedDialog>
 }

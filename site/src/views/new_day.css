@@ -1,6 +1,5 @@
 .roomy { display: grid; gap: 16px; width: min(780px, 100vw - 24px); max-width: none }
-h2, h3, p, footer { margin: 0 }
-h2 { outline: none }
+.roomy :global(h2), h3, p, footer { margin: 0 }
 h3 { padding-top: 16px; border-top: 1px solid var(--edge) }
 p { margin-top: -10px }
 footer { display: flex; justify-content: end }

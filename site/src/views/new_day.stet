@@ -1,10 +1,8 @@
-// The two dialogs that lead to a new day: one that's asked for, and the report at closing. Each
-// starts with the focus on its heading, so that it opens at its top and a stray Enter picks no
-// crowd.
-import widgets/dialog { Dialog }
+// The two dialogs that lead to a new day: one that's asked for, and the report at closing.
 import ../console
 import ../rules/clock { time_text }
 import ../rules/crowd { Crowd }
+import ./headed_dialog { HeadedDialog }
 import ./scorecard { Scorecard }
 
 table outlook_text(crowd: Crowd) -> Str {
@@ -16,13 +14,17 @@ table outlook_text(crowd: Crowd) -> Str {
 pub view NewDayButton() {
   <button on.click={console.show_dialog(:new_day)}>"New day"</button>
   if console.dialog == :new_day {
-    <Dialog class="roomy" aria-label="Start a new day" on.close={console.show_dialog(none)}>
-      <h2 tabindex="-1" autofocus>"Start a new day"</h2>
+    <HeadedDialog
+      heading="Start a new day"
+      class="roomy"
+      aria-label="Start a new day"
+      on.close={console.show_dialog(none)}
+    >
       <CrowdPicker/>
       <footer>
         <button on.click={console.show_dialog(none)}>"Stay with this day"</button>
       </footer>
-    </Dialog>
+    </HeadedDialog>
   }
 }
 
@@ -30,17 +32,19 @@ pub view ClosingReport() {
   var is_dismissed = false
 
   if not @is_dismissed {
-    <Dialog class="roomy" aria-label="Closing report" on.close={@is_dismissed = true}>
-      <h2 tabindex="-1" autofocus>
-        "{console.day.crowd.label}: the lines were clear at {time_text(console.day.now)}"
-      </h2>
+    <HeadedDialog
+      heading="{console.day.crowd.label}: the lines were clear at {time_text(console.day.now)}"
+      class="roomy"
+      aria-label="Closing report"
+      on.close={@is_dismissed = true}
+    >
       <Scorecard/>
       <h3>"Open again tomorrow"</h3>
       <CrowdPicker/>
       <footer>
         <button class="primary" on.click={@is_dismissed = true}>"Look back over the day"</button>
       </footer>
-    </Dialog>
+    </HeadedDialog>
   }
 }
 
