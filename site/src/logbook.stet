@@ -10,12 +10,12 @@ import ./rules/station { Merge }
 
 const days_kept = 12
 
-// `share` and `merge` are as they stood at closing. A day that was saved before the lines could be
-// cleared has none of the last three figures.
+// `minimum` and `merge` are as they stood at closing. A day that was saved before the lines could
+// be cleared has none of the last three figures.
 pub data PastDay {
   number: Int,
   crowd: Crowd,
-  share: Int,
+  minimum: Int,
   merge: Merge,
   stopped: Int,
   riders: Int,
@@ -27,7 +27,8 @@ pub data PastDay {
   hours_in_line: Int? = none,
 }
 
-pub PastDay is Json
+// Saved days have the name that the minimum had at first.
+pub PastDay is Json { minimum as "share" }
 pub PastDay is fields.Fields
 
 live saved = storage.slot("past-days", List<PastDay>())
@@ -39,7 +40,7 @@ pub fn record(day: Day, settings: Settings) {
   finished = PastDay {
     number: 0,
     crowd: day.crowd,
-    share: settings.share,
+    minimum: settings.minimum,
     merge: settings.merge,
     stopped: day.now - day.departures.size,
     riders: tallies.riders,

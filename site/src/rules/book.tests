@@ -1,5 +1,11 @@
-// With this share, each slot has 60 seats to promise.
-const outlook = Outlook { now: 0, running_from: 0, share: 14, is_issuing: true, in_return_line: 0 }
+// With this minimum, each slot has 60 seats to promise.
+const outlook = Outlook {
+  now: 0,
+  running_from: 0,
+  minimum: 14,
+  is_issuing: true,
+  in_return_line: 0,
+}
 
 fn book_of_fours(count: Int) -> Book {
   var book = Book()

@@ -1,32 +1,32 @@
 // Works out how many new return times each slot can take.
 import ./clock { Slot, closing, slot_count, slot_end, slot_minutes, slot_start }
 import ./pass { Pass, all_day_seats }
-import ./station { Share }
+import ./station { Minimum }
 
 // Parties seldom fill a train exactly, so the plan counts on only this many of its seats.
 pub const planned_seats = 18
 
 // The seats on each train that return times can have. The claims work this out for themselves, so
 // that a slip here can't hide from them.
-pub fn seats_to_promise(share: Share) -> Int { planned_seats - share }
+pub fn seats_to_promise(minimum: Minimum) -> Int { planned_seats - minimum }
 
 // All that decides what may be promised, besides the passes. `running_from` is when the next train
 // can leave, and `is_issuing` is false while return times are paused.
 pub data Outlook {
   now: Size,
   running_from: Size,
-  share: Share,
+  minimum: Minimum,
   is_issuing: Bool,
   in_return_line: Size,
 } where now <= running_from
 
 // How the seats that are still to leave in one slot are spoken for. `carried_over` is the part of
-// `booked` that the slot has no room for, after a stop or a rise in the walk-up share.
+// `booked` that the slot has no room for, after a stop or a rise in the walk-up minimum.
 pub data SlotPlan { walk_up: Int, booked: Int, carried_over: Int, backlog: Int, free: Int }
 
-// The seats that return times can have before `time`, once the walk-up line has had its share.
+// The seats that return times can have before `time`, once the walk-up line has had its minimum.
 pub spec fn Outlook.seats_before(self, time: Int) -> Int {
-  max(0, time - @running_from) * (planned_seats - @share)
+  max(0, time - @running_from) * (planned_seats - @minimum)
 }
 
 // The seats that are promised in one slot.
@@ -44,8 +44,8 @@ pub spec fn can_promise(passes: [Pass], outlook: Outlook, slot: Int, seats: Int)
   outlook.is_issuing and has_room(passes, outlook, slot, seats)
 }
 
-// The slot is still to come, and the seats fit beside the existing promises and the walk-up share:
-// within that slot, between now and then, and over the rest of the day.
+// The slot is still to come, and the seats fit beside the existing promises and the walk-up
+// minimum: within that slot, between now and then, and over the rest of the day.
 pub spec fn has_room(passes: [Pass], outlook: Outlook, slot: Int, seats: Int) -> Bool {
   (start, end) = (slot * slot_minutes, (slot + 1) * slot_minutes)
   start > outlook.now
@@ -64,7 +64,7 @@ pub fn plan(passes: [Pass], outlook: Outlook) -> List<SlotPlan> {
     result[slot].free == 0 or has_room(passes, outlook, slot, result[slot].free)
   }
 
-  per_train = seats_to_promise(outlook.share)
+  per_train = seats_to_promise(outlook.minimum)
   bookings = seats_by_slot(passes)
   spare_today = spare_until_closing(passes, outlook)
   var unplaced = outlook.in_return_line + all_day_seats(passes)
@@ -87,7 +87,7 @@ pub fn plan(passes: [Pass], outlook: Outlook) -> List<SlotPlan> {
     is_bookable = slot_start(slot) > outlook.now and trains == slot_minutes
     free = if is_bookable { max(0, min(spare - backlog, spare_today)) } else { 0 }
     plans.push(SlotPlan {
-      walk_up: trains * outlook.share,
+      walk_up: trains * outlook.minimum,
       booked: bookings[slot],
       carried_over: max(0, -spare),
       backlog,
@@ -114,19 +114,19 @@ pub fn seats_on_offer(passes: [Pass], outlook: Outlook) -> Int {
 
 fn spare_until_closing(passes: [Pass], outlook: Outlook) -> Int {
   promised = outlook.in_return_line + passes.sum(pass => pass.party.size)
-  max(0, closing - outlook.running_from) * seats_to_promise(outlook.share) - promised
+  max(0, closing - outlook.running_from) * seats_to_promise(outlook.minimum) - promised
 }
 
 // The guests who are promised a coming slot beyond what its trains can carry, if they all run.
-pub fn overbooked(passes: [Pass], now: Int, share: Share) -> Int {
+pub fn overbooked(passes: [Pass], now: Int, minimum: Minimum) -> Int {
   claim (result > 0) == any slot: Slot {
-    slot_start(slot) > now and booked_in(passes, slot) > slot_minutes * (planned_seats - share)
+    slot_start(slot) > now and booked_in(passes, slot) > slot_minutes * (planned_seats - minimum)
   }
 
   var guests = 0
   for slot, booked in seats_by_slot(passes) {
     if slot_start(slot) > now {
-      guests += max(0, booked - slot_minutes * seats_to_promise(share))
+      guests += max(0, booked - slot_minutes * seats_to_promise(minimum))
     }
   }
 

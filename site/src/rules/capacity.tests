@@ -1,10 +1,10 @@
 import ../helpers { fives }
 
-// With this share, each slot has 15 trains with 10 seats to promise.
+// With this minimum, each slot has 15 trains with 10 seats to promise.
 const at_opening = Outlook {
   now: 0,
   running_from: 0,
-  share: 8,
+  minimum: 8,
   is_issuing: true,
   in_return_line: 0,
 }
@@ -13,9 +13,9 @@ fn first_free(passes: [Pass], outlook: Outlook) -> List<Int> {
   plan(passes, outlook)[..5].map(slot => slot.free)
 }
 
-test "a later slot offers what the walk-up share and its own promises leave" {
+test "a later slot offers what the walk-up minimum and its own promises leave" {
   expect first_free(fives(4, 2), at_opening) == [0, 150, 130, 150, 150]
-  expect first_free([], Outlook { ..at_opening, share: 14 }) == [0, 60, 60, 60, 60]
+  expect first_free([], Outlook { ..at_opening, minimum: 14 }) == [0, 60, 60, 60, 60]
 }
 
 test "missed slots and the return line use up the earliest spare seats" {
@@ -32,7 +32,7 @@ test "promises that a repair will run into are carried past it" {
 }
 
 test "nothing is offered early if the end of the day is overpromised" {
-  outlook = Outlook { ..at_opening, now: 550, running_from: 550, share: 14 }
+  outlook = Outlook { ..at_opening, now: 550, running_from: 550, minimum: 14 }
   expect plan(fives(40, 39), outlook).all(slot => slot.free == 0)
 }
 
@@ -53,7 +53,7 @@ fn slow_free(passes: [Pass], outlook: Outlook, slot: Int) -> Int {
 fn slow_spare(passes: [Pass], outlook: Outlook, first: Int, last: Int) -> Int {
   var spare = if first == 0 { 0 - outlook.in_return_line } else { 0 }
   for minute in first * 15..last * 15 + 15 {
-    if minute >= outlook.running_from { spare += 18 - outlook.share }
+    if minute >= outlook.running_from { spare += 18 - outlook.minimum }
   }
 
   for pass in passes {
@@ -68,7 +68,7 @@ type EarlySlot = Int where 0 <= it < 8
 
 test "the plan offers every seat that it safely can" (
   batches: List<(u8, EarlySlot, Bool)>,
-  share: Share,
+  minimum: Minimum,
   now: u8,
   repair: u8,
   in_return_line: u8,
@@ -79,7 +79,7 @@ test "the plan offers every seat that it safely can" (
     ..at_opening,
     now: now % 40,
     running_from: now % 40 + repair % 40,
-    share,
+    minimum,
     in_return_line,
   }
 

@@ -1,7 +1,13 @@
 import ./party { Entry, Party, PartySize }
 
-// Only the day's last slot is on offer, and with this share it has 60 seats to promise.
-const late = Outlook { now: 570, running_from: 585, share: 14, is_issuing: true, in_return_line: 0 }
+// Only the day's last slot is on offer, and with this minimum it has 60 seats to promise.
+const late = Outlook {
+  now: 570,
+  running_from: 585,
+  minimum: 14,
+  is_issuing: true,
+  in_return_line: 0,
+}
 
 fn visit(id: Int, size: PartySize, entry: Entry, joined_at: Int) -> Visit {
   Visit { party: Party { id, size }, entry, joined_at }
@@ -56,7 +62,7 @@ const evening = Outlook { ..late, now: 550, running_from: 555 }
 fn book_with_gaps(gaps: [Int]) -> Book {
   var book = Book()
   for at, gap in reverse gaps {
-    outlook = Outlook { ..evening, running_from: 555 + 15 * at, share: 4 }
+    outlook = Outlook { ..evening, running_from: 555 + 15 * at, minimum: 4 }
     for id in gap..60 {
       _ = book.issue(Party { id: 100 * (at + 2) + id, size: 1 }, outlook, closing)
     }

@@ -88,14 +88,14 @@ pub fn Day.is_over(self) -> Bool {
 
 pub fn Day.outlook(self, settings: Settings) -> Outlook {
   claim result.now == @now
-  claim result.share == settings.share and result.is_issuing == settings.is_issuing
+  claim result.minimum == settings.minimum and result.is_issuing == settings.is_issuing
   claim result.running_from == if @is_stopped() { @reopens_at() } else { @now }
   claim result.in_return_line == returning_guests(@lines.everyone())
 
   Outlook {
     now: @now,
     running_from: if @is_stopped() { @reopens_at() } else { @now },
-    share: settings.share,
+    minimum: settings.minimum,
     is_issuing: settings.is_issuing,
     in_return_line: headcount(@lines.returning),
   }

@@ -75,8 +75,8 @@ test "a sign that has frightened everyone off comes down once the line is empty"
 }
 
 test "each guest who came has a pass, is in a line, has ridden or walked away" {
-  // No pass can lapse before 10:30, and it takes a padded sign to put anyone off so early.
-  day = later(Day(:packed), 29, settings: Settings { padding: 20 })
+  // No pass can lapse before 10:30, and it takes a safety margin to put anyone off so early.
+  day = later(Day(:packed), 29, settings: Settings { safety_margin: 20 })
   var came = 0
   for now in 0..29 { came += day.crowd.arrivals(now).sum(arrival => arrival.size) }
   holding = day.book.passes.sum(pass => pass.party.size)
@@ -115,7 +115,7 @@ fn walk_up_seats(settings: Settings) -> Int {
   var day = noon()
   day.stop(:lift)
   day = later(day, 50)
-  day = later(day, 10, settings: Settings { share: 14 })
+  day = later(day, 10, settings: Settings { minimum: 14 })
   earlier = day.departures.size
   day = later(day, 10, settings: settings)
   expect day.lines.walk_up.size > 4 and day.lines.returning.size > 4
@@ -125,23 +125,23 @@ fn walk_up_seats(settings: Settings) -> Int {
 
 test "the trains follow the minimum and the merge from the next minute on" {
   // A party can take the walk-up line past its minimum, and small ones fill the gaps.
-  share = each(4, 8, 13)
-  expect share <= walk_up_seats(Settings { share }) <= share + 2
-  expect 9 <= walk_up_seats(Settings { share: 4, merge: :take_turns }) <= 11
-  expect walk_up_seats(Settings { share: 4, merge: :longest_wait }) >= 14
+  minimum = each(4, 8, 13)
+  expect minimum <= walk_up_seats(Settings { minimum }) <= minimum + 2
+  expect 9 <= walk_up_seats(Settings { minimum: 4, merge: :take_turns }) <= 11
+  expect walk_up_seats(Settings { minimum: 4, merge: :longest_wait }) >= 14
 }
 
 test "the sign follows the minimum and the merge at once" {
   day = noon()
   signs = Merge.all.map(merge => told(day, Settings { merge }))
-  expect signs[0] > signs[2] and signs[0] > told(day, Settings { share: 14 })
+  expect signs[0] > signs[2] and signs[0] > told(day, Settings { minimum: 14 })
 }
 
 test "a slot sells out at the seats that the minimum leaves" {
-  settings = Settings { share: each(4, 8, 14) }
+  settings = Settings { minimum: each(4, 8, 14) }
   var day = Day(:busy)
   while day.next_slot(1, settings) == 1 { _ = day.send_for_slot(1, settings) }
-  expect day.book.passes.size == 15 * (18 - settings.share)
+  expect day.book.passes.size == 15 * (18 - settings.minimum)
 }
 
 test "the last rider's wait is that of the last walk-up party to board" {

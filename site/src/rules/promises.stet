@@ -42,7 +42,7 @@ pub spec fn keeps_to_the_plan(before: [Pass], after: [Pass], outlook: Outlook) -
   every slot: Slot {
     booked_in(after, slot) <= booked_in(before, slot)
       or outlook.is_issuing
-        and booked_in(after, slot) <= slot_minutes * (planned_seats - outlook.share)
+        and booked_in(after, slot) <= slot_minutes * (planned_seats - outlook.minimum)
   }
 }
 
@@ -53,6 +53,6 @@ pub spec fn spares_the_minimum(before: [Pass], after: [Pass], settings: Settings
   every slot: Slot {
     booked_in(after, slot) <= booked_in(before, slot)
       or settings.is_issuing
-        and booked_in(after, slot) <= slot_minutes * (train_seats - settings.share)
+        and booked_in(after, slot) <= slot_minutes * (train_seats - settings.minimum)
   }
 }

@@ -1,18 +1,22 @@
 // What the manager has chosen. A change applies from the next minute on.
 import json { Json }
 import ./sign { Method }
-import ./station { Merge, Share }
+import ./station { Merge, Minimum }
 
 // The minutes that are added to the sign's estimate, to be on the safe side.
-pub type Padding = Int where 0 <= it <= 20
+pub type SafetyMargin = Int where 0 <= it <= 20
 
 pub data Settings {
-  share: Share = 8,
+  minimum: Minimum = 8,
   merge: Merge = :returns_first,
   has_single_line: Bool = true,
   is_issuing: Bool = true,
   method: Method = :forecast,
-  padding: Padding = 0,
+  safety_margin: SafetyMargin = 0,
 }
 
-pub Settings is Json
+// Saved days have the names that these two had at first.
+pub Settings is Json {
+  minimum as "share"
+  safety_margin as "padding"
+}

@@ -17,11 +17,12 @@ const typical_party = 3
 const drift_back_minutes = 60
 
 // The sign shows whole fives, so an estimate and its margin are rounded up to the next.
-pub fn round_up(estimate: Size, padding: Size) -> Int {
+pub fn round_up(estimate: Size, safety_margin: Size) -> Int {
   claim result >= 5 and result % 5 == 0
-  claim result >= estimate + padding and (result == 5 or result < estimate + padding + 5)
+  claim result >= estimate + safety_margin
+    and (result == 5 or result < estimate + safety_margin + 5)
 
-  max(1, (estimate + padding).ceil_div(5)) * 5
+  max(1, (estimate + safety_margin).ceil_div(5)) * 5
 }
 
 // Plays the coming trains forward, to find how long a party with `ahead` guests in front of it
@@ -57,7 +58,7 @@ pub fn forecast(ahead: Int, passes: [Pass], outlook: Outlook, merge: Merge) -> S
     }
 
     returning += portion(all_day, outlook.running_from, all_back_by, time)
-    boarding = min(returning, return_seats(merge, outlook.share, came_earlier > 0))
+    boarding = min(returning, return_seats(merge, outlook.minimum, came_earlier > 0))
     returning -= boarding
     came_earlier -= boarding
     walk_up -= typical_load - boarding
@@ -68,7 +69,7 @@ pub fn forecast(ahead: Int, passes: [Pass], outlook: Outlook, merge: Merge) -> S
 
 // Return times go about as fast as the trains can carry them, and a slot is sold until it begins.
 fn bookable_before(start: Int, outlook: Outlook) -> Int {
-  max(0, start - outlook.now) * seats_to_promise(outlook.share)
+  max(0, start - outlook.now) * seats_to_promise(outlook.minimum)
 }
 
 // How many of `guests` come in the minute `time`, if they come evenly between two times.
@@ -79,8 +80,8 @@ fn portion(guests: Int, from: Int, until: Int, time: Int) -> Int {
 
 // About the most that the return line can take of one train. Taking turns, it has both its front
 // party and the first turn.
-fn return_seats(merge: Merge, share: Int, has_waited_longer: Bool) -> Int {
-  unreserved = seats_to_promise(share)
+fn return_seats(merge: Merge, minimum: Int, has_waited_longer: Bool) -> Int {
+  unreserved = seats_to_promise(minimum)
   match merge {
     :returns_first => unreserved
     :take_turns => typical_party + unreserved / 2

@@ -5,7 +5,13 @@ import ./report { Tally, Wait }
 import ./settings { Settings }
 
 // Return times are paused, so that only the promises that a test gives come due.
-const running = Outlook { now: 0, running_from: 0, share: 8, is_issuing: false, in_return_line: 0 }
+const running = Outlook {
+  now: 0,
+  running_from: 0,
+  minimum: 8,
+  is_issuing: false,
+  in_return_line: 0,
+}
 
 expect round_up(0, 0) == 5 and round_up(20, 0) == 20 and round_up(21, 5) == 30
 
@@ -84,25 +90,25 @@ fn worst_overrun(waits: [Wait]) -> Int {
 }
 
 test "a low minimum or taking turns doesn't make the sign too hopeful" {
-  settings = each(Settings { share: 4 }, Settings { share: 8, merge: :take_turns })
+  settings = each(Settings { minimum: 4 }, Settings { minimum: 8, merge: :take_turns })
   expect tally_of(walk_up_waits(:busy, settings)).longer <= 5
 }
 
 // README.md gives the limits in these five tests.
 test "with no stop, nobody waits more than a few minutes longer than the forecast" {
   set_time_limit(120s)
-  settings = Settings { share: each(4..=14), merge: each(Merge.all) }
+  settings = Settings { minimum: each(4..=14), merge: each(Merge.all) }
   waits = walk_up_waits(each(Crowd.all), settings)
   tally = tally_of(waits)
   expect tally.longer <= 40
-  expect worst_overrun(waits) <= if settings.share == 14 { 6 } else { 5 }
-  expect 0 <= tally.posted - tally.waited <= if settings.share < 8 { 10 } else { 6 }
+  expect worst_overrun(waits) <= if settings.minimum == 14 { 6 } else { 5 }
+  expect 0 <= tally.posted - tally.waited <= if settings.minimum < 8 { 10 } else { 6 }
 }
 
 test "the forecast follows the waits through a breakdown and its backlog" {
   set_time_limit(120s)
   (breaks_at, overrun) = each((120, 7), (307, 13), (500, 4))
-  settings = Settings { share: each(4..=14), merge: each(Merge.all) }
+  settings = Settings { minimum: each(4..=14), merge: each(Merge.all) }
   waits = walk_up_waits(each(Crowd.all), settings, breaks_at: breaks_at)
   tally = tally_of(waits)
   expect worst_overrun(waits) <= overrun and 0 <= tally.posted - tally.waited <= 11
@@ -111,7 +117,7 @@ test "the forecast follows the waits through a breakdown and its backlog" {
 test "the forecast follows the waits after a clearing" {
   set_time_limit(120s)
   (breaks_at, overrun) = each((120, 12), (307, 18), (500, 4))
-  settings = Settings { share: each(4..=14), merge: each(Merge.all) }
+  settings = Settings { minimum: each(4..=14), merge: each(Merge.all) }
   waits = walk_up_waits(each(Crowd.all), settings, breaks_at: breaks_at, is_cleared: true)
   tally = tally_of(waits)
   expect worst_overrun(waits) <= overrun and 0 <= tally.posted - tally.waited <= 9
@@ -119,18 +125,18 @@ test "the forecast follows the waits after a clearing" {
 
 test "a stop in the last hour leaves the forecast as close as on a day with none" {
   set_time_limit(120s)
-  settings = Settings { share: each(4, 8, 14), merge: each(Merge.all) }
+  settings = Settings { minimum: each(4, 8, 14), merge: each(Merge.all) }
   (breaks_at, fault) = (each(540, 555, 570, 585), each(Fault.all))
   waits = walk_up_waits(each(Crowd.all), settings, breaks_at: breaks_at, fault: fault)
 
   // A true sign can be so high that nobody joins the line before closing.
   tally = report.tally(waits) else return
   expect worst_overrun(waits) <= 5
-  expect -2 <= tally.posted - tally.waited <= if settings.share < 8 { 10 } else { 6 }
+  expect -2 <= tally.posted - tally.waited <= if settings.minimum < 8 { 10 } else { 6 }
 }
 
 test "with return times paused, the forecast expects nobody back" {
-  waits = walk_up_waits(each(Crowd.all), Settings { share: each(4, 14), is_issuing: false })
+  waits = walk_up_waits(each(Crowd.all), Settings { minimum: each(4, 14), is_issuing: false })
   tally = tally_of(waits)
   expect 0 <= tally.posted - tally.waited <= 3
 

@@ -30,7 +30,7 @@ pub fn slow_clearing(day: Day, settings: Settings) -> (List<(Party, Slot?)>, Lin
   }
 
   // To save time, the kiosk isn't asked for more seats than the rest of the day has.
-  seats = max(0, 600 - day.reopens_at()) * (18 - settings.share)
+  seats = max(0, 600 - day.reopens_at()) * (18 - settings.minimum)
     - day.book.passes.sum(pass => pass.party.size)
   var left = Lines {}
   for at, visit in order {
@@ -49,7 +49,7 @@ pub fn slow_clearing(day: Day, settings: Settings) -> (List<(Party, Slot?)>, Lin
 // run of slots that ends with it, and no more than the whole day has left.
 pub fn slow_room(day: Day, passes: [Pass], slot: Int, settings: Settings) -> Int {
   var spare = List.filled(40, 0)
-  for minute in max(day.now, day.reopens_at())..600 { spare[minute / 15] += 18 - settings.share }
+  for minute in max(day.now, day.reopens_at())..600 { spare[minute / 15] += 18 - settings.minimum }
   spare[0] -= headcount(day.lines.returning)
   for pass in passes {
     spare[if pass.is_all_day { 0 } else { pass.slot }] -= pass.party.size

@@ -7,9 +7,9 @@ const reach = 4
 
 // The seats on each train that go to the walk-up line first. At its most, this still leaves room
 // for the largest party at the front of the return line.
-pub type Share = Int where 4 <= it <= 14
+pub type Minimum = Int where 4 <= it <= 14
 
-// Who gets the seats that are left once the walk-up line has had its share.
+// Who gets the seats that are left once the walk-up line has had its minimum.
 pub type Merge = returns_first | take_turns | longest_wait
 
 pub data Lines { walk_up: List<Visit> = [], returning: List<Visit> = [], singles: List<Visit> = [] }
@@ -39,7 +39,7 @@ pub fn Lines.join(edit self, visit: Visit) {
   }
 }
 
-pub fn Lines.load(edit self, share: Share, merge: Merge) -> Train {
+pub fn Lines.load(edit self, minimum: Minimum, merge: Merge) -> Train {
   // Each party is either on this train or still in line. None is split, lost or seated twice.
   claim is_permutation(result.visits() + @everyone(), old @everyone())
   claim every id: Int {
@@ -59,7 +59,7 @@ pub fn Lines.load(edit self, share: Share, merge: Merge) -> Train {
   claim Lines.board_merged called
   claim before Lines.board_merged(lines, train, chosen) {
     chosen == merge
-      and (headcount(old @walk_up) - headcount(lines.walk_up) >= share
+      and (headcount(old @walk_up) - headcount(lines.walk_up) >= minimum
         or is_stuck(lines.walk_up, train))
       and lines.returning.size >= old @returning.size - 1
       and lines.singles == old @singles
@@ -68,7 +68,7 @@ pub fn Lines.load(edit self, share: Share, merge: Merge) -> Train {
   var train = Train()
   _ = board_next(edit @returning, edit train)
   prove train.seatings.size <= 1  // So there's still room for the front of the walk-up line.
-  board_share(edit @walk_up, edit train, share)
+  board_minimum(edit @walk_up, edit train, minimum)
   @board_merged(edit train, merge)
   board_all(edit @singles, edit train)
   prove every id: Int { train.seatings_of(id) == visits_of(train.visits(), id) }
@@ -100,17 +100,17 @@ spec fn is_stuck(line: [Visit], train: Train) -> Bool {
   every at in 0..min(4, line.size) { not train.has_room_for(line[at].party.size) }
 }
 
-fn board_share(edit line: List<Visit>, edit train: Train, share: Share) {
+fn board_minimum(edit line: List<Visit>, edit train: Train, minimum: Minimum) {
   claim is_permutation(train.visits() + line, old train.visits() + old line)
   claim every visit in line { (old line).has(visit) }
   claim every visit in old train.visits() { train.visits().has(visit) }
-  claim headcount(old line) - headcount(line) >= share or is_stuck(line, train)
+  claim headcount(old line) - headcount(line) >= minimum or is_stuck(line, train)
   claim if old train.seatings.size <= 1 and old line.first() is some(front) {
     train.visits().has(front)
   }
 
   var boarded = board_next(edit line, edit train)
-  while boarded < share {
+  while boarded < minimum {
     seats = board_next(edit line, edit train)
     if seats == 0 { return }
     boarded += seats

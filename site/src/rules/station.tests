@@ -9,25 +9,25 @@ fn seats_of(train: Train, entry: Entry) -> Int {
 }
 
 // Loads a train from two long lines of pairs, and returns the walk-up and the return seats.
-fn split_of(share: Share, merge: Merge, returns_joined_at: Int = 0) -> (Int, Int) {
+fn split_of(minimum: Minimum, merge: Merge, returns_joined_at: Int = 0) -> (Int, Int) {
   pairs = List.filled(20, PartySize(2))
   var lines = Lines {
     walk_up: line(:walk_up, pairs, joined_at: 5),
     returning: line(:return_time, pairs, joined_at: returns_joined_at),
   }
 
-  train = lines.load(share, merge)
+  train = lines.load(minimum, merge)
   (seats_of(train, :walk_up), seats_of(train, :return_time))
 }
 
-test "with returns first, the walk-up line gets just its share" {
+test "with returns first, the walk-up line gets just its minimum" {
   expect split_of(4, :returns_first) == (4, 16)
   expect split_of(14, :returns_first) == (14, 6)
 }
 
-test "taking turns halves what the share leaves" { expect split_of(6, :take_turns) == (12, 8) }
+test "taking turns halves what the minimum leaves" { expect split_of(6, :take_turns) == (12, 8) }
 
-test "the longest wait goes first, after the share and the front of the return line" {
+test "the longest wait goes first, after the minimum and the front of the return line" {
   expect split_of(6, :longest_wait, returns_joined_at: 9) == (18, 2)
   expect split_of(6, :longest_wait, returns_joined_at: 1) == (6, 14)
   expect split_of(6, :longest_wait, returns_joined_at: 5) == (6, 14)

@@ -171,13 +171,13 @@ test "a day with every kind of move costs nobody their ride" {
     :wait(20),
     :extend,
     :stand(1),
-    :choose(Settings { share: 14, merge: :longest_wait, has_single_line: false }),
+    :choose(Settings { minimum: 14, merge: :longest_wait, has_single_line: false }),
     :wait(20),
     :restart,
     :stop(:sensor),
     :restart,
     :wait(250),
-    :choose(Settings { share: 4, is_issuing: false }),
+    :choose(Settings { minimum: 4, is_issuing: false }),
     :wait(209),
     :stand(6),
     :stop(:sensor),
@@ -198,14 +198,14 @@ test "clearing again and again, right up to closing, costs nobody their ride" {
     :stop(:sensor),
     :choose(Settings { is_issuing: false }),
     :clear,
-    :choose(Settings { share: 14, method: :last_rider }),
+    :choose(Settings { minimum: 14, method: :last_rider }),
     :clear,
     :restart,
     :stop(:restraint),
     :wait(245),
     :stop(:lift),
     :clear,
-    :choose(Settings { share: 4 }),
+    :choose(Settings { minimum: 4 }),
     :clear,
     :wait(134),
     :stop(:sensor),
@@ -218,7 +218,7 @@ test "clearing again and again, right up to closing, costs nobody their ride" {
 
 test "a clearing of ten thousand guests, most of whom have to stay, costs nobody their ride" {
   set_time_limit(120s)
-  var steps: List<Step> = [:choose(Settings { share: 4, method: :last_rider }), :stop(:lift)]
+  var steps: List<Step> = [:choose(Settings { minimum: 4, method: :last_rider }), :stop(:lift)]
   steps.grow_by(17, :extend)
   expect_everyone_rides(:packed, steps + [:wait(150), :wait(150), :clear])
 }

@@ -24,18 +24,18 @@ pub view MergePanel() {
     <h2>"Merge the lines"</h2>
     <label>
       <span class="reading">
-        "Walk-up minimum" <b>"{settings.share} of {train_seats} seats"</b>
+        "Walk-up minimum" <b>"{settings.minimum} of {train_seats} seats"</b>
       </span>
       <input
         type="range"
         aria-label="Walk-up minimum"
         min="4"
         max="14"
-        value={settings.share}
-        on.input={console.choose(Settings { ..console.settings, share: value })}
+        value={settings.minimum}
+        on.input={console.choose(Settings { ..console.settings, minimum: value })}
       />
       <small class="hint">
-        "That leaves {seats_to_promise(settings.share)} a train to promise, and {train_seats - planned_seats} for gaps."
+        "That leaves {seats_to_promise(settings.minimum)} a train to promise, and {train_seats - planned_seats} for gaps."
       </small>
     </label>
     <Overbooking/>
@@ -66,7 +66,7 @@ pub view MergePanel() {
 }
 
 view Overbooking() {
-  live guests = overbooked(console.day.book.passes, console.day.now, console.settings.share)
+  live guests = overbooked(console.day.book.passes, console.day.now, console.settings.minimum)
 
   if @guests > 0 {
     <p class="overbooked alert warning" role="status">
@@ -91,14 +91,14 @@ pub view SignPanel() {
       }
     </div>
     <label>
-      <span class="reading">"Safety margin" <b>"+{settings.padding} min"</b></span>
+      <span class="reading">"Safety margin" <b>"+{settings.safety_margin} min"</b></span>
       <input
         type="range"
         aria-label="Safety margin"
         min="0"
         max="20"
-        value={settings.padding}
-        on.input={console.choose(Settings { ..console.settings, padding: value })}
+        value={settings.safety_margin}
+        on.input={console.choose(Settings { ..console.settings, safety_margin: value })}
       />
     </label>
   </section>

@@ -5,7 +5,7 @@ import ../rules/clock { slot_text }
 import ../rules/crowd { Crowd }
 import ../rules/party { headcount }
 import ../rules/shift { Diary, Move, Shift }
-import ../rules/station { Share }
+import ../rules/station { Minimum }
 
 with test_tabs
 
@@ -47,11 +47,11 @@ test "the day goes on under all the settings that were chosen" {
 }
 
 test "the trains and the new return times keep to the minimum that was chosen" {
-  (tab, share) = (open_paused(), each(4, 14))
-  tab.type("Walk-up minimum", "{share}")
+  (tab, minimum) = (open_paused(), each(4, 14))
+  tab.type("Walk-up minimum", "{minimum}")
   skip(tab, 60)
-  day = later(noon(), 60, settings: Settings { share })
-  next = day.next_slot(2, Settings { share }) else panic("not sold out")
+  day = later(noon(), 60, settings: Settings { minimum })
+  next = day.next_slot(2, Settings { minimum }) else panic("not sold out")
   expect tab.texts(css(".headcount"))[..2]
     == ["{headcount(day.lines.walk_up)} guests", "{headcount(day.lines.returning)} guests"]
   expect tab.texts(css("#returns .board strong")) == [slot_text(next)]
@@ -76,7 +76,7 @@ test "the day goes on with return times paused, and with a margin on the sign" {
   tab.click("Hand out return times")
   tab.type("Safety margin", "20")
   skip(tab, 90)
-  lines = later(noon(), 90, settings: Settings { is_issuing: false, padding: 20 }).lines
+  lines = later(noon(), 90, settings: Settings { is_issuing: false, safety_margin: 20 }).lines
   expect tab.texts(css(".headcount"))[..2]
     == ["{headcount(lines.walk_up)} guests", "{headcount(lines.returning)} guests"]
 }
@@ -123,7 +123,7 @@ test "on any day, the panel counts each guest whom a coming slot has no seat for
   earlier: Settings,
   minutes: u8,
   move: Move,
-  share: Share,
+  minimum: Minimum,
 ) {
   set_time_limit(120s)
   moves = [Move.choose(earlier)] + List.filled(2 * Int(minutes), Move.let_a_minute_pass) + [move]
@@ -131,11 +131,11 @@ test "on any day, the panel counts each guest whom a coming slot has no seat for
   tab = open_blank_tab()
   tab.store(:session, "shift", json.encode(diary))
   tab.visit("/")
-  tab.type("Walk-up minimum", "{share}")
+  tab.type("Walk-up minimum", "{minimum}")
 
   // Seats the guests one by one, and counts those who are left over.
   day = Shift(diary).day
-  var seats = List.filled(40, 15 * (18 - share)), unseated = 0
+  var seats = List.filled(40, 15 * (18 - minimum)), unseated = 0
   for pass in day.book.passes.filter(pass => pass.slot * 15 > day.now) {
     for _ in 0..pass.party.size {
       if seats[pass.slot] > 0 { seats[pass.slot] -= 1 } else { unseated += 1 }

@@ -7,7 +7,7 @@ import ./scorecard { minutes_text, percent_text }
 const columns = [
   column("number", "Day"),
   column("crowd", "Crowd"),
-  column("share", "Merge at closing"),
+  column("minimum", "Merge at closing"),
   column("stopped", "Stopped"),
   column("riders", "Riders"),
   column("walk_up", "Walk-up wait"),
@@ -31,7 +31,7 @@ pub view PastDays() {
     view cell(day, field) {
       match field {
         "crowd" => "{day.crowd.label}"
-        "share" => "{day.share} seats · {merge_label(day.merge)}"
+        "minimum" => "{day.minimum} seats · {merge_label(day.merge)}"
         "stopped" => "{day.stopped} min"
         "riders" => "{day.riders.with_commas()}"
         "walk_up" => "{minutes_text(day.walk_up)}"

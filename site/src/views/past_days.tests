@@ -85,7 +85,7 @@ test "the thirteenth day pushes out the first" {
   twelve = List.filled_by(12, index => logbook.PastDay {
     number: index + 1,
     crowd: :quiet,
-    share: 8,
+    minimum: 8,
     merge: :take_turns,
     stopped: 0,
     riders: 9,

@@ -16,7 +16,7 @@ table Use     | label: Str          | words: Str                  | tint: Litera
   return_time | "Return time"       | "came at their return time" | "entry-return_time" | false
   all_day     | "Backlog"           | "used an all-day pass"      | "entry-all_day"     | false
   single      | "Single rider"      | "rode single"               | "entry-single"      | false
-  share       | "Kept for walk-ups" | "kept for walk-ups"         | "entry-walk_up"     | true
+  minimum     | "Kept for walk-ups" | "kept for walk-ups"         | "entry-walk_up"     | true
   promised    | "Promised"          | "promised"                  | "entry-return_time" | true
   backlog     | "Held for backlog"  | "held for the backlog"      | "entry-all_day"     | true
   free        | "Free"              | "free"                      | "free-seats"        | true
@@ -94,7 +94,7 @@ fn stack(boarded: [List<Int>], slot: Slot, plan: SlotPlan) -> List<Piece> {
       :return_time => boarded[Int(Entry.return_time)][slot]
       :all_day => boarded[Int(Entry.all_day)][slot]
       :single => boarded[Int(Entry.single)][slot]
-      :share => plan.walk_up
+      :minimum => plan.walk_up
       :promised => plan.booked - plan.carried_over
       :backlog => plan.backlog
       :free => plan.free

@@ -13,7 +13,7 @@ fn Day.dispatch(edit self, settings: Settings) {
   claim @returning_before_boarding(true) == returning_guests(old @lines.everyone())
   claim every visit in old @lines.everyone() { @is_serving(visit) }
 
-  train = @lines.load(settings.share, settings.merge)
+  train = @lines.load(settings.minimum, settings.merge)
   if train.visits().last_where(visit => visit.entry == :walk_up) is some(visit) {
     @last_walk_up_wait = @now - visit.joined_at
   } else {

@@ -13,7 +13,10 @@ pub fn Day.advance(edit self, settings: Settings) {
   claim @serves_the_fronts_first(old self)
 
   // The train is loaded, and the sign is set, as the manager chose. Guests are told what it says.
-  claim before Lines.load(_, share, merge) { share == settings.share and merge == settings.merge }
+  claim before Lines.load(_, minimum, merge) {
+    minimum == settings.minimum and merge == settings.merge
+  }
+
   claim if not old @is_over() { @signs == old @signs + [old @posted_wait(settings)] }
   claim before Day.receive_crowd(_, told, _) { told == old @posted_wait(settings) }
   claim before Lines.join(_, visit) { (old self).may_join(visit, settings) }

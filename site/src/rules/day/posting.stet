@@ -7,11 +7,11 @@ pub fn Day.posted_wait(self, settings: Settings) -> Int? {
   claim if @now >= closing or @is_shut() {
     result is none
   } else if settings.method == :last_rider {
-    result == sign.round_up(@last_walk_up_wait, settings.padding)
+    result == sign.round_up(@last_walk_up_wait, settings.safety_margin)
   } else {
     (ahead, outlook) = (headcount(@lines.walk_up), @outlook(settings))
     wait = sign.forecast(ahead, @book.passes, outlook, settings.merge)
-    result == sign.round_up(wait, settings.padding)
+    result == sign.round_up(wait, settings.safety_margin)
   }
 
   if not @is_open() or @is_shut() { return none }
@@ -21,5 +21,5 @@ pub fn Day.posted_wait(self, settings: Settings) -> Int? {
     :last_rider => @last_walk_up_wait
   }
 
-  sign.round_up(estimate, settings.padding)
+  sign.round_up(estimate, settings.safety_margin)
 }

@@ -1,5 +1,5 @@
-// The figures that float by the band that the pointer or the focus is on. Stet's tooltips read their
-// text just once, and hide at any key, so a chart draws its own.
+// The figures that float by the band that the pointer or the focus is on. Stet's tooltips read
+// their text just once, and hide at any key, so a chart draws its own.
 import widgets/floating { Placement }
 import ./band { Band, BandId }
 

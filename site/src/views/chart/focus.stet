@@ -1,5 +1,5 @@
-// A chart's bands, which take the pointer and the keyboard's focus. A chart is one stop for Tab, and
-// the arrow keys move along it.
+// A chart's bands, which take the pointer and the keyboard's focus. A chart is one stop for Tab,
+// and the arrow keys move along it.
 import widgets/list_keys
 import ./band { Band, BandId }
 import ./figures
