@@ -11,7 +11,7 @@ import ./station { Lines }
 pub data Clearing { book: Book, lines: Lines, sent_out: List<Visit> }
 
 pub fn clear(take book: Book, lines: Lines, outlook: Outlook) -> Clearing {
-  proved require outlook.now < closing and lines.is_sorted_by_entry()
+  proved require outlook.now < closing and lines.has_each_in_own_line()
 
   // Each party either keeps its waiting time or is sent out, and is then given one pass.
   claim is_permutation(result.sent_out + result.lines.everyone(), lines.everyone())
@@ -26,7 +26,7 @@ pub fn clear(take book: Book, lines: Lines, outlook: Outlook) -> Clearing {
       or every stayer in result.lines.everyone() { stayer.joined_at <= visit.joined_at }
   }
 
-  claim result.lines.returning.is_empty() and result.lines.is_sorted_by_entry()
+  claim result.lines.returning.is_empty() and result.lines.has_each_in_own_line()
   claim result.book.passes.starts_with(old book.passes)
   claim all_day_from(old book.passes.size, result.book.passes, lines.returning)
   claim fit_from(old book.passes.size + lines.returning.size, result.book.passes, Outlook {

@@ -52,7 +52,7 @@ pub type Day {
   // No pass outstays its slot unless it's an all-day one, so no seat is held for one that's no
   // good.
   claim every pass in @book.passes { pass.is_all_day or @now < slot_end(pass.slot) }
-  claim @lines.is_sorted_by_entry()
+  claim @lines.has_each_in_own_line()
   // Only the latest stop can still be under way.
   claim every at in 0..@stops.size - 1 { @stops[at].until <= @now }
   // Between minutes, nothing that the manager does takes away a pass or a ride, and only a clearing

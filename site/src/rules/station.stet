@@ -17,7 +17,7 @@ pub data Lines { walk_up: List<Visit> = [], returning: List<Visit> = [], singles
 pub spec fn Lines.everyone(self) -> [Visit] { @walk_up + @returning + @singles }
 
 // Everyone stands in the line that they came for.
-pub spec fn Lines.is_sorted_by_entry(self) -> Bool {
+pub spec fn Lines.has_each_in_own_line(self) -> Bool {
   (every visit in @walk_up { visit.entry == :walk_up })
     and (every visit in @returning { visit.is_returning() })
     and (every visit in @singles { visit.entry == :single })
@@ -48,7 +48,7 @@ pub fn Lines.load(edit self, minimum: Minimum, merge: Merge) -> Train {
 
   claim returning_guests(result.visits()) + returning_guests(@everyone())
     == returning_guests(old @everyone())
-  claim if old @is_sorted_by_entry() { @is_sorted_by_entry() }
+  claim if old @has_each_in_own_line() { @has_each_in_own_line() }
 
   // However large it is, the party at the front of each main line is never passed over.
   claim if old @walk_up.first() is some(front) { result.visits().has(front) }
@@ -128,7 +128,7 @@ fn board_all(edit line: List<Visit>, edit train: Train) {
 // If nobody fits from the line whose turn it is, the other line gets the seats.
 fn Lines.board_merged(edit self, edit train: Train, merge: Merge) {
   claim is_permutation(train.visits() + @everyone(), old train.visits() + old @everyone())
-  claim if old @is_sorted_by_entry() { @is_sorted_by_entry() }
+  claim if old @has_each_in_own_line() { @has_each_in_own_line() }
   claim every visit in old train.visits() { train.visits().has(visit) }
 
   var was_returns_turn = false

@@ -5,12 +5,7 @@ import ../rules/settings { Settings }
 import ../rules/sign { Method }
 import ../rules/station { Merge }
 import ../rules/train { train_seats }
-
-pub table merge_label(merge: Merge) -> Str {
-  :returns_first => "Returns first"
-  :take_turns    => "Take turns"
-  :longest_wait  => "Longest wait"
-}
+import ./wording { merge_label }
 
 table method_label(method: Method) -> Str {
   :forecast   => "Forecast"

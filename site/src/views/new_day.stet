@@ -5,7 +5,7 @@ import ../rules/crowd { Crowd }
 import ./headed_dialog { HeadedDialog }
 import ./scorecard { Scorecard }
 
-table outlook_text(crowd: Crowd) -> Str {
+table crowd_hint(crowd: Crowd) -> Str {
   :quiet  => "Hardly a line, unless something breaks."
   :busy   => "More guests than seats for most of the day."
   :packed => "Far more guests than the ride can carry."
@@ -55,7 +55,7 @@ view CrowdPicker() {
   <div class="crowds">
     for crowd in Crowd.all {
       <button class="plain crowd" aria-label={crowd.label} on.click={console.start_day(crowd)}>
-        <b>{crowd.label}</b><span class="hint">{outlook_text(crowd)}</span>
+        <b>{crowd.label}</b><span class="hint">{crowd_hint(crowd)}</span>
       </button>
     }
   </div>

@@ -1,8 +1,7 @@
 // The logbook's days, side by side.
 import extra/data_table { column }
 import ../logbook
-import ./desk { merge_label }
-import ./scorecard { minutes_text, percent_text }
+import ./wording { merge_label, minutes_text }
 
 const columns = [
   column("number", "Day"),
@@ -44,6 +43,8 @@ pub view PastDays() {
     }
   </data_table.Table>
 }
+
+fn percent_text(percent: Int?) -> Text { percent.map(count => "{count}%") else "–" }
 
 fn count_text(count: Int?) -> Text { count.map(known => known.with_commas()) else "–" }
 

@@ -1,6 +1,7 @@
 // The day's totals, and how often the sign told the truth.
 import ../console
 import ../rules/report { Tally, fair_margin, percent_filled }
+import ./wording { minutes_text }
 
 pub view Scorecard() {
   (tallies, standing) = (console.tallies, console.standing)
@@ -72,7 +73,3 @@ view Honesty(tally: Tally) {
     </ul>
   </div>
 }
-
-pub fn minutes_text(minutes: Int?) -> Text { minutes.map(count => "{count} min") else "–" }
-
-pub fn percent_text(percent: Int?) -> Text { percent.map(count => "{count}%") else "–" }
