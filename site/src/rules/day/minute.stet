@@ -37,6 +37,11 @@ pub fn Day.advance(edit self, settings: Settings) {
 fn Day.let_guests_in(edit self, posted: Int?, settings: Settings) {
   claim adds_only_what_fits(old @book.passes, @book.passes, @outlook(settings))
 
+  // Saying what stays the same more than halves the time that `advance` takes to prove.
+  claim @outlook(settings)
+    == Outlook { ..old @outlook(settings), in_return_line: headcount(@lines.returning) }
+  claim @is_stopped() == old @is_stopped() and @departures == old @departures
+
   @run_return_gate()
   spec kept = @book.passes.size
   @receive_crowd(posted, settings)
